@@ -1,0 +1,24 @@
+test "EXAM gives the number of versions, the seed and the title" {
+  heading = Heading { versions: 4, seed: 2027, title: "Biología  1" }
+  expect parse("EXAM 4 2027 Biología  1") == :exam(heading)
+  expect parse("\u{feff} EXAM\t4   2027 Biología  1 ") == :exam(heading)
+  expect parse("EXAM 26 18446744073709551615 T") is some(:exam(_))
+}
+
+test "EXAM's numbers are checked" {
+  expect parse(
+    "EXAM {each("0", "27", "-1", "four", "99999999999999999999")} 1 T"
+  ) fails :bad_versions
+  expect parse("EXAM 4 {each("-1", "1.5", "18446744073709551616")} T") fails :bad_seed
+  expect parse("EXAM 4 1") fails :missing_text
+}
+
+test "blank lines and comments are skipped" {
+  expect parse(each("", " \t", "# EXAM 4 1 T")) is none
+}
+
+test "anything else is refused" {
+  expect parse("HELO there") fails :unknown_command
+  expect parse([0xff]) fails :bad_text
+  expect parse("EXAM 4 1 a{each("\r", "\u{1b}", "\u{85}")}b") fails :bad_text
+}
