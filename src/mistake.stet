@@ -6,6 +6,12 @@ pub table Problem | advice: Str {
   missing_text    | "this command needs some text"
   bad_versions    | "the number of versions must be from 1 to 26"
   bad_seed        | "the seed must be a whole number from 0 to 18446744073709551615"
+  bad_points      | "points must be from 0 to 1000, with at most two decimal places"
+  stray_line      | "an option must follow a question, and MORE must follow the text that it continues"
+  no_questions    | "this needs at least one question under it"
+  option_count    | "a question needs from 2 to 26 options, counting its answer"
+  no_answer       | "this question has no ANSWER"
+  two_answers     | "this question has more than one ANSWER"
 }
 
 pub data Mistake { line: Int, problem: Problem }

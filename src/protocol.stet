@@ -1,11 +1,20 @@
 // Reads one line of the protocol, without regard to the lines around it.
+import ./exam { Points }
 import ./mistake { Problem }
+
+const max_points: Points = 1000
+const blanks = ascii_set(" \t")
 
 pub type VersionCount = Int where 1 <= it <= 26
 
 pub data Heading { versions: VersionCount, seed: u64, title: Text }
 
-pub type Command = exam(Heading)
+pub data WrittenOption { text: Text, is_answer: Bool = false }
+
+// A line that's part of a section.
+pub type Content = question(points: Points, text: Text) | more(Text) | option(WrittenOption)
+
+pub type Command = exam(Heading) | content(Content)
 
 // Returns none for a blank line or a comment.
 pub fn parse(bytes: [u8]) -> Command? fails Problem {
@@ -19,6 +28,11 @@ pub fn parse(bytes: [u8]) -> Command? fails Problem {
   (keyword, rest) = first_word(line)
   match keyword {
     "EXAM" => :exam(parse_heading(rest))
+    "QUESTION" => :content(parse_question(rest))
+    // Only one blank is dropped, so that verse and code keep their indentation.
+    "MORE" => :content(:more(line.cut_in(blanks).1 else ""))
+    "OPTION" => :content(:option(WrittenOption { text: required(rest) }))
+    "ANSWER" => :content(:option(WrittenOption { text: required(rest), is_answer: true }))
     else => fail Problem.unknown_command
   }
 }
@@ -28,8 +42,6 @@ fn first_word(text: Str) -> (Str, Str) {
   (word, rest) = text.cut_in(blanks)
   (word, (rest else "").trim_start())
 }
-
-const blanks = ascii_set(" \t")
 
 fn required(text: Str) -> Text {
   if text.is_empty() { fail Problem.missing_text }
@@ -45,4 +57,11 @@ fn parse_heading(text: Str) -> Heading {
     seed: seed.to_u64() else fail Problem.bad_seed,
     title: required(title),
   }
+}
+
+fn parse_question(text: Str) -> Content {
+  (number, rest) = first_word(text)
+  points = Points.read(number) else fail Problem.bad_points
+  if not (0 <= points <= max_points) { fail Problem.bad_points }
+  :question(points, required(rest))
 }

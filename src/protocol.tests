@@ -22,3 +22,10 @@ test "anything else is refused" {
   expect parse([0xff]) fails :bad_text
   expect parse("EXAM 4 1 a{each("\r", "\u{1b}", "\u{85}")}b") fails :bad_text
 }
+
+test "a question is worth from 0 to 1000 points, in hundredths" {
+  expect parse("QUESTION 0.25 Why?") == :content(:question(0.25, "Why?"))
+  expect parse("QUESTION {each("0", "1000")} Why?") is some(:content(_))
+  expect parse("QUESTION {each("-1", "1000.01", "0.125", "1e30", "")} Why?") fails :bad_points
+  expect parse(each("QUESTION 1", "OPTION", "ANSWER ")) fails :missing_text
+}

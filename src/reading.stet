@@ -1,0 +1,62 @@
+// Builds a section from its lines, or finds a mistake in them.
+import ./exam { Letter, Points, Question, Section }
+import ./mistake { Mistake }
+import ./protocol { Content, WrittenOption }
+
+pub data Line { number: Int, content: Content }
+
+type Reader { rest: [Line], question_count: Size = 0 }
+
+// `line` is the number of the line that began the section.
+pub fn read_section(title: Str, line: Int, lines: [Line]) -> Section fails Mistake {
+  if lines.is_empty() { fail Mistake { line, problem: :no_questions } }
+
+  var reader = Reader { rest: lines }, questions = List<Question>()
+  while not reader.rest.is_empty() { questions.push(reader.question()) }
+  Section { title, questions }
+}
+
+fn Reader.question(edit self) -> Question {
+  require not @rest.is_empty()
+
+  line = @rest[0].number
+  :question(points, first) = @rest[0].content else fail Mistake { line, problem: :stray_line }
+  @rest = @rest[1..]
+  text = @continued(first)
+  options = @options()
+  if not (2 <= options.size <= exam.max_options) { fail Mistake { line, problem: :option_count } }
+
+  answer = options.find_where(option => option.is_answer)
+    else fail Mistake { line, problem: :no_answer }
+  if options.count(option => option.is_answer) > 1 { fail Mistake { line, problem: :two_answers } }
+
+  @question_count += 1
+  Question {
+    number: @question_count,
+    text,
+    points,
+    options: options.map(option => option.text),
+    answer: Letter(answer),
+  }
+}
+
+// Returns `first` and the text of the MORE lines that follow it.
+fn Reader.continued(edit self, first: Str) -> List<Text> {
+  var text: List<Text> = [first]
+  while @rest is [Line { content: :more(more), .. }, ..] {
+    text.push(more)
+    @rest = @rest[1..]
+  }
+
+  text
+}
+
+fn Reader.options(edit self) -> List<WrittenOption> {
+  var options = List<WrittenOption>()
+  while @rest is [Line { content: :option(option), .. }, ..] {
+    options.push(option)
+    @rest = @rest[1..]
+  }
+
+  options
+}

@@ -1,0 +1,52 @@
+import ./samples { section_of }
+
+test "questions are numbered, and keep their text, options and answer" {
+  section = section_of([
+    "QUESTION 2 What does this print?",
+    "MORE   print(1 + 1)",
+    "MORE",
+    "OPTION 11",
+    "ANSWER 2",
+    "QUESTION 0.5 Is ice cold?",
+    "ANSWER Yes",
+    "OPTION No",
+  ])
+  expect section.questions.map(question => question.number) == [1, 2]
+  expect section.questions.map(question => question.answer) == [1, 0]
+  expect section.questions[0].text == ["What does this print?", "  print(1 + 1)", ""]
+  expect section.questions[0].options == ["11", "2"]
+  expect section.points() == 2.5
+}
+
+test "a question has exactly one answer" {
+  expect section_of(["QUESTION 1 q", "OPTION x", "OPTION y"]) fails Mistake {
+    line: 1,
+    problem: :no_answer,
+  }
+
+  expect section_of(["QUESTION 1 q", "ANSWER x", "ANSWER y"]) fails Mistake {
+    line: 1,
+    problem: :two_answers,
+  }
+}
+
+test "a question has from 2 to 26 options" {
+  count = each(1, 2, 26, 27)
+  var lines: List<Str> = ["QUESTION 1 q"]
+  lines.grow_by(count - 1, "OPTION x")
+  lines.push("ANSWER y")
+  if count is 2 | 26 {
+    expect section_of(lines).questions[0].answer == count - 1
+  } else {
+    expect section_of(lines) fails Mistake { line: 1, problem: :option_count }
+  }
+}
+
+test "an empty section and a line that belongs to nothing are refused" {
+  expect section_of([]) fails Mistake { line: 0, problem: :no_questions }
+  expect section_of([each("OPTION x", "MORE x")]) fails Mistake { line: 1, problem: :stray_line }
+  expect section_of(["QUESTION 1 q", "ANSWER x", "OPTION y", "MORE z"]) fails Mistake {
+    line: 4,
+    problem: :stray_line,
+  }
+}
