@@ -44,3 +44,12 @@ test "a shutdown tells an idle teacher, and doesn't wait for her" with scenarios
     expect send_last("a", "") == "BYE the server is shutting down\n"
   })
 }
+
+test "a line may have 16 KiB, and no more" with scenarios {
+  with_server(() => {
+    longest = "EXAM 4 1 ".pad_end(16 << 10, 'x')
+    expect send("a", "{longest}\n") == "OK exam versions 4\n"
+    expect send_last("b", "{longest}x\n")
+      == "ERR long_line line 1: a line may have at most 16 KiB\n"
+  })
+}

@@ -12,8 +12,14 @@ pub table Problem | advice: Str {
   option_count    | "a question needs from 2 to 26 options, counting its answer"
   no_answer       | "this question has no ANSWER"
   two_answers     | "this question has more than one ANSWER"
+  no_exam         | "begin with EXAM, the number of versions, a seed and a title"
+  second_exam     | "a connection carries only one exam"
+  no_section      | "this line must be inside a section"
+  section_open    | "the last section still needs its END SECTION"
+  long_line       | "a line may have at most 16 KiB"
+  too_large       | "an exam may have at most 500 sections and 1 MiB"
 }
 
 pub data Mistake { line: Int, problem: Problem }
 
-pub fn Mistake.reply(self) -> Text { "ERR {@problem.name} line {@line}: {@problem.advice}\n" }
+pub fn Mistake.describe(self) -> Text { "{@problem.name} line {@line}: {@problem.advice}" }

@@ -14,7 +14,7 @@ pub data WrittenOption { text: Text, is_answer: Bool = false }
 // A line that's part of a section.
 pub type Content = question(points: Points, text: Text) | more(Text) | option(WrittenOption)
 
-pub type Command = exam(Heading) | content(Content)
+pub type Command = exam(Heading) | section(title: Text) | content(Content) | end_section
 
 // Returns none for a blank line or a comment.
 pub fn parse(bytes: [u8]) -> Command? fails Problem {
@@ -28,6 +28,8 @@ pub fn parse(bytes: [u8]) -> Command? fails Problem {
   (keyword, rest) = first_word(line)
   match keyword {
     "EXAM" => :exam(parse_heading(rest))
+    "SECTION" => :section(required(rest))
+    "END" if rest == "SECTION" => :end_section
     "QUESTION" => :content(parse_question(rest))
     // Only one blank is dropped, so that verse and code keep their indentation.
     "MORE" => :content(:more(line.cut_in(blanks).1 else ""))

@@ -2,7 +2,7 @@
 import net
 import server/listener
 import ./mistake { Mistake }
-import ./protocol
+import ./session { Session }
 
 const max_line_size = 16 << 10
 
@@ -13,16 +13,21 @@ pub const options: listener.Options = listener.Options {
 }
 
 pub fn handle_connection(edit connection: listener.Connection) {
-  var line = 0
+  receive_exam(edit connection) catch Mistake(found) { connection.send("ERR {found.describe()}\n") }
+}
+
+fn receive_exam(edit connection: listener.Connection) {
+  var current = Session()
   loop {
     connection.mark_idle()
-    bytes = connection.read_line(max_line_size)
-    line += 1
-    command = protocol.parse(bytes) catch problem {
-      return connection.send(Mistake { line, problem }.reply())
+    line = connection.read_line(max_line_size) catch :too_long {
+      fail current.mistake_ahead(:long_line)
     }
 
-    if command is some(:exam(heading)) { connection.send("OK exam versions {heading.versions}\n") }
+    match current.receive(line) {
+      :silence => {}
+      :reply(text) => connection.send(text)
+    }
   }
 }
 

@@ -1,0 +1,102 @@
+// Collects an exam as its lines arrive. A mistake inside a section refuses just that section. Any
+// other mistake ends the session, since it's no longer clear what the next lines would mean.
+import ./exam { Section }
+import ./mistake { Mistake, Problem }
+import ./protocol { Command, Heading }
+import ./reading
+
+pub const max_exam_size = 1 << 20
+const max_sections = 500
+
+pub type Session {
+  line: Int = 0,  // the number of the latest line
+  size: Int = 0,  // the bytes so far, with one for each line ending
+  heading: Heading? = none,
+  sections: List<Section?> = [],  // A section that's open or was refused holds its place with none.
+  open: OpenSection? = none,
+}
+
+type OpenSection {
+  index: Size,
+  title: Text,
+  line: Int,
+  lines: List<reading.Line> = [],
+  unreadable: Mistake? = none,  // about its first line that couldn't be parsed
+}
+
+pub type Response = silence | reply(Text)
+
+pub fn Session.new() -> Session { Session {} }
+
+pub fn Session.receive(edit self, bytes: [u8]) -> Response fails Mistake {
+  @line += 1
+  @size += bytes.size + 1
+  if @size > max_exam_size { fail @mistake(:too_large) }
+
+  command = protocol.parse(bytes) catch problem {
+    found = @mistake(problem)
+    edit open = @open else fail found
+    if open.unreadable is none { open.unreadable = found }
+    return :silence
+  }
+
+  @run(command else return :silence)
+}
+
+// The mistake to report when the next line can't be read at all.
+pub fn Session.mistake_ahead(self, problem: Problem) -> Mistake {
+  Mistake { line: @line + 1, problem }
+}
+
+fn Session.mistake(self, problem: Problem) -> Mistake { Mistake { line: @line, problem } }
+
+// Returns why a command can't come at this point, or none if it can.
+fn Session.objection(self, command: Command) -> Problem? {
+  if @heading is none {
+    return if command is :exam(_) { none } else { :no_exam }
+  }
+
+  match command {
+    :exam(_) => :second_exam
+    :section(_) => if @open is none { none } else { :section_open }
+    :content(_) | :end_section => if @open is none { :no_section } else { none }
+  }
+}
+
+fn Session.run(edit self, take command: Command) -> Response {
+  if @objection(command) is some(problem) { fail @mistake(problem) }
+
+  match take command {
+    :exam(heading) => {
+      @heading = heading
+      return :reply("OK exam versions {heading.versions}\n")
+    }
+    :section(title) => {
+      if @sections.size >= max_sections { fail @mistake(:too_large) }
+      @open = OpenSection { index: @sections.size, title, line: @line }
+      @sections.push(none)
+    }
+    :content(content) => {
+      edit open = @open else panic("a section is open")
+      open.lines.push(reading.Line { number: @line, content })
+    }
+    :end_section => return :reply(@end_section())
+  }
+
+  :silence
+}
+
+fn Session.end_section(edit self) -> Text {
+  open = @open.take() else panic("a section is open")
+  number = open.index + 1
+  section = open.read() catch found { return "REFUSED section {number} {found.describe()}\n" }
+  points = exam.format_points(section.points())
+  reply = "OK section {number} questions {section.questions.size} points {points}\n"
+  @sections[open.index] = section
+  reply
+}
+
+fn OpenSection.read(self) -> Section {
+  if @unreadable is some(found) { fail found }
+  reading.read_section(@title, @line, @lines)
+}

@@ -1,0 +1,57 @@
+const begin = "EXAM 4 1 Quiz\n"
+const good = "QUESTION 1.5 q\nANSWER x\nOPTION y\nEND SECTION\n"
+
+// Sends the lines, and returns the replies without their advice.
+fn Session.send(edit self, text: Str) -> List<Text> {
+  var replies = List<Text>()
+  for line in text.lines() {
+    match @receive(line) {
+      :silence => {}
+      :reply(reply) => replies.push(reply.cut(':').0.trim())
+    }
+  }
+
+  replies
+}
+
+fn replies_to(text: Str) -> List<Text> {
+  var session = Session()
+  session.send(text)
+}
+
+test "each section gets one reply, and a refused one keeps its number" {
+  expect replies_to("{begin}SECTION a\n{good}SECTION b\nEND SECTION\nSECTION c\n{good}") == [
+    "OK exam versions 4",
+    "OK section 1 questions 1 points 1.5",
+    "REFUSED section 2 no_questions line 7",
+    "OK section 3 questions 1 points 1.5",
+  ]
+}
+
+test "a line that can't be read refuses its section, and isn't just skipped" {
+  expect replies_to("{begin}SECTION a\n\nQUESTON 1 q\nOPTION\n{good}")[1]
+    == "REFUSED section 1 unknown_command line 4"
+}
+
+test "a command in the wrong place ends the session" {
+  expect replies_to("SECTION a") fails Mistake { line: 1, problem: :no_exam }
+  expect replies_to(begin + begin) fails Mistake { line: 2, problem: :second_exam }
+  expect replies_to(begin + each(good, "END SECTION")) fails Mistake {
+    line: 2,
+    problem: :no_section,
+  }
+
+  expect replies_to("{begin}SECTION a\nSECTION b") fails Mistake { line: 3, problem: :section_open }
+}
+
+test "an exam has at most 500 sections" {
+  var session = Session()
+  expect session.send(begin + "SECTION a\n{good}".repeat(500)).size == 501
+  expect session.send("SECTION a") fails Mistake { problem: :too_large, .. }
+}
+
+test "an exam has at most 1 MiB, even of comments" {
+  var session = Session()
+  expect session.send("{"#".repeat(1023)}\n".repeat(1024)).is_empty()
+  expect session.send("\n") fails Mistake { line: 1025, problem: :too_large }
+}
