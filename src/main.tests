@@ -1,4 +1,5 @@
 // These tests run the real main on a simulated network and clock.
+import tasks
 import server/scenarios { checkpoint, send_sigterm, wait, write_bytes }
 
 fn with_server(scenario: fn()) {
@@ -51,5 +52,66 @@ test "a line may have 16 KiB, and no more" with scenarios {
     expect send("a", "{longest}\n") == "OK exam versions 4\n"
     expect send_last("b", "{longest}x\n")
       == "ERR long_line line 1: a line may have at most 16 KiB\n"
+  })
+}
+
+const quiz = """
+  EXAM 2 7 Quiz
+  SECTION Sums
+  QUESTION 1 1 + 1?
+  ANSWER 2
+  OPTION 3
+  QUESTION 9 2 + 2?
+  OPTION 5
+  ANSWER 4
+  END SECTION
+  SECTION Code
+  QUESTION 0.5 What does this print?
+  MORE
+  MORE   print(0)
+  ANSWER 0
+  OPTION Nothing
+  END SECTION
+  FINISH
+
+  """
+
+test "each version comes back numbered, with its key and total" with scenarios {
+  with_server(() => {
+    [_, first, second] = send_last("a", quiz).split_text("VERSION ") else panic("not two versions")
+    expect first == """
+      1 Quiz
+      SECTION 1 Sums
+      QUESTION 1 1 1 + 1?
+      OPTION A 2
+      OPTION B 3
+      QUESTION 2 9 2 + 2?
+      OPTION A 5
+      OPTION B 4
+      SECTION 2 Code
+      QUESTION 3 0.5 What does this print?
+      MORE
+      MORE   print(0)
+      OPTION A 0
+      OPTION B Nothing
+      KEY 1 A 1.1
+      KEY 2 B 1.2
+      KEY 3 A 2.1
+      TOTAL 10.5
+
+      """
+    expect second.starts_with("2 Quiz\n") and second.ends_with("TOTAL 10.5\nDONE\n")
+  })
+}
+
+test "teachers who send at the same time get what each would get alone" with scenarios {
+  with_server(() => {
+    texts = List.filled_by(3, i => quiz.replace("7 Quiz", "{i} Quiz {i}"))
+    alone = texts.map(text => send_last("alone {text}", text))
+    together = simulate(only: [], () => tasks.map_index(3, i => {
+      send("teacher {i}", texts[i][..60]) + send_last("teacher {i}", texts[i][60..])
+    }))
+
+    expect together == alone
   })
 }

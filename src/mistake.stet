@@ -18,6 +18,9 @@ pub table Problem | advice: Str {
   section_open    | "the last section still needs its END SECTION"
   long_line       | "a line may have at most 16 KiB"
   too_large       | "an exam may have at most 500 sections and 1 MiB"
+  no_sections     | "an exam needs at least one section"
+  refused_section | "a section was refused"
+  unfinished      | "the input ended before FINISH"
 }
 
 pub data Mistake { line: Int, problem: Problem }

@@ -1,20 +1,16 @@
 // Reads one line of the protocol, without regard to the lines around it.
-import ./exam { Points }
+import ./exam { Heading, Points, VersionCount }
 import ./mistake { Problem }
 
 const max_points: Points = 1000
 const blanks = ascii_set(" \t")
-
-pub type VersionCount = Int where 1 <= it <= 26
-
-pub data Heading { versions: VersionCount, seed: u64, title: Text }
 
 pub data WrittenOption { text: Text, is_answer: Bool = false }
 
 // A line that's part of a section.
 pub type Content = question(points: Points, text: Text) | more(Text) | option(WrittenOption)
 
-pub type Command = exam(Heading) | section(title: Text) | content(Content) | end_section
+pub type Command = exam(Heading) | section(title: Text) | content(Content) | end_section | finish
 
 // Returns none for a blank line or a comment.
 pub fn parse(bytes: [u8]) -> Command? fails Problem {
@@ -30,6 +26,7 @@ pub fn parse(bytes: [u8]) -> Command? fails Problem {
     "EXAM" => :exam(parse_heading(rest))
     "SECTION" => :section(required(rest))
     "END" if rest == "SECTION" => :end_section
+    "FINISH" if rest.is_empty() => :finish
     "QUESTION" => :content(parse_question(rest))
     // Only one blank is dropped, so that verse and code keep their indentation.
     "MORE" => :content(:more(line.cut_in(blanks).1 else ""))

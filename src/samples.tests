@@ -1,5 +1,5 @@
 // Helpers that several modules' tests share.
-import ./exam { Section }
+import ./exam { Exam, Heading, Section }
 import ./protocol
 import ./reading
 
@@ -13,4 +13,14 @@ pub fn section_of(lines: [Str]) -> Section {
   }
 
   reading.read_section("Sample", 0, numbered)
+}
+
+// A section whose answers are all at A, as a teacher in a hurry would write it.
+pub fn plain_section(questions: Size, options: Size = 4) -> Section {
+  question = "QUESTION 1 q\nANSWER right\n" + "OPTION wrong\n".repeat(options - 1)
+  section_of(question.repeat(questions).lines())
+}
+
+pub fn exam_of(sections: [Section], seed: u64) -> Exam {
+  Exam { heading: Heading { versions: 4, seed, title: "Sample" }, sections }
 }

@@ -1,8 +1,8 @@
 // Collects an exam as its lines arrive. A mistake inside a section refuses just that section. Any
 // other mistake ends the session, since it's no longer clear what the next lines would mean.
-import ./exam { Section }
+import ./exam { Exam, Heading, Section }
 import ./mistake { Mistake, Problem }
-import ./protocol { Command, Heading }
+import ./protocol { Command }
 import ./reading
 
 pub const max_exam_size = 1 << 20
@@ -24,7 +24,7 @@ type OpenSection {
   unreadable: Mistake? = none,  // about its first line that couldn't be parsed
 }
 
-pub type Response = silence | reply(Text)
+pub type Response = silence | reply(Text) | finished(Exam)
 
 pub fn Session.new() -> Session { Session {} }
 
@@ -58,7 +58,7 @@ fn Session.objection(self, command: Command) -> Problem? {
 
   match command {
     :exam(_) => :second_exam
-    :section(_) => if @open is none { none } else { :section_open }
+    :section(_) | :finish => if @open is none { none } else { :section_open }
     :content(_) | :end_section => if @open is none { :no_section } else { none }
   }
 }
@@ -81,6 +81,7 @@ fn Session.run(edit self, take command: Command) -> Response {
       open.lines.push(reading.Line { number: @line, content })
     }
     :end_section => return :reply(@end_section())
+    :finish => return @finish()
   }
 
   :silence
@@ -94,6 +95,16 @@ fn Session.end_section(edit self) -> Text {
   reply = "OK section {number} questions {section.questions.size} points {points}\n"
   @sections[open.index] = section
   reply
+}
+
+// No papers are made while a section is missing, since a client that pipes in a file may not have
+// looked at the replies.
+fn Session.finish(self) -> Response {
+  if @sections.is_empty() { fail @mistake(:no_sections) }
+  if @sections.has(none) { fail @mistake(:refused_section) }
+
+  heading = @heading else panic("EXAM comes first")
+  :finished(Exam { heading, sections: @sections.filter_map(section => section) })
 }
 
 fn OpenSection.read(self) -> Section {

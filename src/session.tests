@@ -7,6 +7,7 @@ fn Session.send(edit self, text: Str) -> List<Text> {
   for line in text.lines() {
     match @receive(line) {
       :silence => {}
+      :finished(whole) => replies.push(whole.sections.map(section => section.title).join(" "))
       :reply(reply) => replies.push(reply.cut(':').0.trim())
     }
   }
@@ -54,4 +55,14 @@ test "an exam has at most 1 MiB, even of comments" {
   var session = Session()
   expect session.send("{"#".repeat(1023)}\n".repeat(1024)).is_empty()
   expect session.send("\n") fails Mistake { line: 1025, problem: :too_large }
+}
+
+test "FINISH gives the exam only when all of its sections are in" {
+  expect replies_to("{begin}SECTION a\n{good}SECTION b\n{good}FINISH").last() == "a b"
+  expect replies_to("{begin}FINISH") fails Mistake { problem: :no_sections, .. }
+  expect replies_to("{begin}SECTION a\nFINISH") fails Mistake { problem: :section_open, .. }
+  expect replies_to("{begin}SECTION a\nEND SECTION\nSECTION b\n{good}FINISH") fails Mistake {
+    problem: :refused_section,
+    ..,
+  }
 }

@@ -1,7 +1,11 @@
 // Handles one connection, which carries one exam. Connections share nothing.
+import cores
 import net
 import server/listener
-import ./mistake { Mistake }
+import ./exam { Exam }
+import ./mistake { Mistake, Problem }
+import ./paper
+import ./printing
 import ./session { Session }
 
 const max_line_size = 16 << 10
@@ -13,22 +17,45 @@ pub const options: listener.Options = listener.Options {
 }
 
 pub fn handle_connection(edit connection: listener.Connection) {
-  receive_exam(edit connection) catch Mistake(found) { connection.send("ERR {found.describe()}\n") }
+  source = receive_exam(edit connection) catch Mistake(found) {
+    return connection.send("ERR {found.describe()}\n")
+  }
+
+  send_papers(edit connection, source)
 }
 
-fn receive_exam(edit connection: listener.Connection) {
+fn receive_exam(edit connection: listener.Connection) -> Exam {
   var current = Session()
   loop {
     connection.mark_idle()
-    line = connection.read_line(max_line_size) catch :too_long {
-      fail current.mistake_ahead(:long_line)
-    }
-
+    line = read_line(edit connection) catch Problem(problem) { fail current.mistake_ahead(problem) }
     match current.receive(line) {
       :silence => {}
       :reply(text) => connection.send(text)
+      :finished(source) => return source
     }
   }
+}
+
+fn read_line(edit connection: listener.Connection) -> List<u8> {
+  connection.read_line(max_line_size) catch reason {
+    if reason is :too_long { fail Problem.long_line }
+    if reason is not :closed { fail reason }
+    if connection.buffered_size() == 0 { fail Problem.unfinished }
+
+    connection.read_some(max_line_size)  // A file's last line may have no line ending.
+  }
+}
+
+// Only one version is in memory at a time, and other connections carry on while it's made.
+fn send_papers(edit connection: listener.Connection, source: Exam) {
+  for version in 1..=source.heading.versions {
+    text = cores.compute(() => printing.print(paper.deal(source, version)))
+      else fail listener.EndReason.aborted
+    connection.send(text)
+  }
+
+  connection.send("DONE\n")
 }
 
 // The listener calls this whenever a connection ends, unless handle_connection returned normally.

@@ -15,8 +15,10 @@ def ask(text):
         return client.makefile(encoding="utf-8").read().splitlines()
 
 
-def check_greeting():
-    assert ask("EXAM 4 1 Quiz\n") == ["OK exam versions 4"]
+def check_end_of_input():
+    text = "EXAM 1 1 Quiz\nSECTION s\nQUESTION 1 q\nANSWER x\nOPTION y\nEND SECTION\n"
+    assert ask(text)[-1] == "ERR unfinished line 7: the input ended before FINISH"
+    assert ask(text + "FINISH")[-2:] == ["TOTAL 1", "DONE"]
 
 
 server = subprocess.Popen(
@@ -24,7 +26,7 @@ server = subprocess.Popen(
 )
 try:
     assert server.stdout.readline().startswith(b"listening on")
-    check_greeting()
+    check_end_of_input()
     server.terminate()
     assert server.wait(10) == 0
 finally:
