@@ -19,19 +19,30 @@ pub data Question {
   answer: Letter,
 } where answer < options.size <= max_options
 
-pub data Section { title: Text, questions: List<Question> }
+// What moves as one when a section is shuffled: a passage with its questions, or a single question
+// with no passage.
+pub data Group { passage: List<Text>?, questions: List<Question> }
+
+pub data Section { title: Text, groups: List<Group> }
 
 pub data Heading { versions: VersionCount, seed: u64, title: Text }
 
 pub data Exam { heading: Heading, sections: List<Section> }
 
 pub fn Section.shuffled(self, edit rng: random.Rng) -> Section {
-  var questions = @questions
-  rng.shuffle(edit questions)
-  Section { title: @title, questions }
+  var groups = @groups
+  for edit group in groups { rng.shuffle(edit group.questions) }
+  rng.shuffle(edit groups)
+  Section { title: @title, groups }
 }
 
-pub fn Section.points(self) -> Points { @questions.sum(question => question.points) }
+pub fn Section.questions(self) -> List<Question> { @groups.flat_map(group => group.questions) }
+
+pub fn Section.question_count(self) -> Int { @groups.sum(group => group.questions.size) }
+
+pub fn Section.points(self) -> Points {
+  @groups.sum(group => group.questions.sum(question => question.points))
+}
 
 pub fn format_points(points: Points) -> Text { points.text().without_trailing_zeros() }
 

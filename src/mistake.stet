@@ -21,6 +21,7 @@ pub table Problem | advice: Str {
   no_sections     | "an exam needs at least one section"
   refused_section | "a section was refused"
   unfinished      | "the input ended before FINISH"
+  no_passage      | "there's no passage to end"
 }
 
 pub data Mistake { line: Int, problem: Problem }

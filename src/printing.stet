@@ -1,5 +1,5 @@
 // Writes a paper as the lines that the teacher gets back.
-import ./exam { Question, format_letter, format_points }
+import ./exam { Group, Question, format_letter, format_points }
 import ./paper { Paper }
 
 // A question and its line of the key are written together, so they can't get different numbers.
@@ -14,7 +14,7 @@ pub fn print(dealt: Paper) -> Text {
   var printer = Printer {}
   for section in dealt.sections {
     printer.heading(section.title)
-    for question in section.questions { printer.question(question) }
+    for group in section.groups { printer.group(group) }
   }
 
   total = format_points(dealt.points())
@@ -24,6 +24,14 @@ pub fn print(dealt: Paper) -> Text {
 fn Printer.heading(edit self, title: Str) {
   @section_number += 1
   @body.add("SECTION {@section_number} {title}\n")
+}
+
+fn Printer.group(edit self, group: Group) {
+  if group.passage is some(passage) {
+    @text("PASSAGE {@question_number + 1}-{@question_number + group.questions.size}", passage)
+  }
+
+  for question in group.questions { @question(question) }
 }
 
 fn Printer.question(edit self, question: Question) {

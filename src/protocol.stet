@@ -8,7 +8,12 @@ const blanks = ascii_set(" \t")
 pub data WrittenOption { text: Text, is_answer: Bool = false }
 
 // A line that's part of a section.
-pub type Content = question(points: Points, text: Text) | more(Text) | option(WrittenOption)
+pub type Content =
+  | passage(Text)
+  | end_passage
+  | question(points: Points, text: Text)
+  | more(Text)
+  | option(WrittenOption)
 
 pub type Command = exam(Heading) | section(title: Text) | content(Content) | end_section | finish
 
@@ -27,6 +32,8 @@ pub fn parse(bytes: [u8]) -> Command? fails Problem {
     "SECTION" => :section(required(rest))
     "END" if rest == "SECTION" => :end_section
     "FINISH" if rest.is_empty() => :finish
+    "PASSAGE" => :content(:passage(required(rest)))
+    "END" if rest == "PASSAGE" => :content(:end_passage)
     "QUESTION" => :content(parse_question(rest))
     // Only one blank is dropped, so that verse and code keep their indentation.
     "MORE" => :content(:more(line.cut_in(blanks).1 else ""))

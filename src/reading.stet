@@ -1,5 +1,5 @@
 // Builds a section from its lines, or finds a mistake in them.
-import ./exam { Letter, Points, Question, Section }
+import ./exam { Group, Letter, Question, Section }
 import ./mistake { Mistake }
 import ./protocol { Content, WrittenOption }
 
@@ -11,9 +11,30 @@ type Reader { rest: [Line], question_count: Size = 0 }
 pub fn read_section(title: Str, line: Int, lines: [Line]) -> Section fails Mistake {
   if lines.is_empty() { fail Mistake { line, problem: :no_questions } }
 
-  var reader = Reader { rest: lines }, questions = List<Question>()
-  while not reader.rest.is_empty() { questions.push(reader.question()) }
-  Section { title, questions }
+  var reader = Reader { rest: lines }, groups = List<Group>()
+  while not reader.rest.is_empty() { groups.push(reader.group()) }
+  Section { title, groups }
+}
+
+// A passage takes the questions up to END PASSAGE, the next passage or the end of the section.
+fn Reader.group(edit self) -> Group {
+  require not @rest.is_empty()
+
+  line = @rest[0].number
+  if @rest[0].content is :end_passage { fail Mistake { line, problem: :no_passage } }
+  :passage(first) = @rest[0].content else return Group { passage: none, questions: [@question()] }
+  @rest = @rest[1..]
+  passage = @continued(first)
+
+  var questions = List<Question>()
+  while @rest is [Line { content: :question(_, _) | :option(_) | :more(_), .. }, ..] {
+    questions.push(@question())
+  }
+
+  if questions.is_empty() { fail Mistake { line, problem: :no_questions } }
+  if @rest is [Line { content: :end_passage, .. }, ..] { @rest = @rest[1..] }
+
+  Group { passage, questions }
 }
 
 fn Reader.question(edit self) -> Question {

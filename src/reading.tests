@@ -11,10 +11,10 @@ test "questions are numbered, and keep their text, options and answer" {
     "ANSWER Yes",
     "OPTION No",
   ])
-  expect section.questions.map(question => question.number) == [1, 2]
-  expect section.questions.map(question => question.answer) == [1, 0]
-  expect section.questions[0].text == ["What does this print?", "  print(1 + 1)", ""]
-  expect section.questions[0].options == ["11", "2"]
+  expect section.questions().map(question => question.number) == [1, 2]
+  expect section.questions().map(question => question.answer) == [1, 0]
+  expect section.questions()[0].text == ["What does this print?", "  print(1 + 1)", ""]
+  expect section.questions()[0].options == ["11", "2"]
   expect section.points() == 2.5
 }
 
@@ -36,7 +36,7 @@ test "a question has from 2 to 26 options" {
   lines.grow_by(count - 1, "OPTION x")
   lines.push("ANSWER y")
   if count is 2 | 26 {
-    expect section_of(lines).questions[0].answer == count - 1
+    expect section_of(lines).questions()[0].answer == count - 1
   } else {
     expect section_of(lines) fails Mistake { line: 1, problem: :option_count }
   }
@@ -48,5 +48,26 @@ test "an empty section and a line that belongs to nothing are refused" {
   expect section_of(["QUESTION 1 q", "ANSWER x", "OPTION y", "MORE z"]) fails Mistake {
     line: 4,
     problem: :stray_line,
+  }
+}
+
+const one_question = "QUESTION 1 q\nANSWER x\nOPTION y\n"
+
+test "a passage ends at END PASSAGE, the next passage or the end of the section" {
+  text = "?PASSAGE a\nMORE b\n??END PASSAGE\n?PASSAGE c\n?PASSAGE d\n???".replace("?", one_question)
+  groups = section_of(text.lines()).groups
+  expect groups.map(group => group.passage?.join(" ") else "-") == ["-", "a b", "-", "c", "d"]
+  expect groups.map(group => group.questions.size) == [1, 2, 1, 1, 3]
+}
+
+test "a passage needs a question, and END PASSAGE needs a passage" {
+  expect section_of(["PASSAGE a", each("END PASSAGE", "PASSAGE b", "MORE b")]) fails Mistake {
+    line: 1,
+    problem: :no_questions,
+  }
+
+  expect section_of("{one_question}END PASSAGE".lines()) fails Mistake {
+    line: 4,
+    problem: :no_passage,
   }
 }

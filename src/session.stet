@@ -92,7 +92,7 @@ fn Session.end_section(edit self) -> Text {
   number = open.index + 1
   section = open.read() catch found { return "REFUSED section {number} {found.describe()}\n" }
   points = exam.format_points(section.points())
-  reply = "OK section {number} questions {section.questions.size} points {points}\n"
+  reply = "OK section {number} questions {section.question_count()} points {points}\n"
   @sections[open.index] = section
   reply
 }

@@ -1,0 +1,17 @@
+import ./samples { exam_of, section_of }
+
+test "a passage is printed once, right before its questions, with their numbers" {
+  options = "ANSWER x\nOPTION y\n"
+  text = "QUESTION 1 alone\n{options}PASSAGE Once\nMORE upon\n"
+    + "QUESTION 1 shared\n{options}".repeat(2)
+  source = exam_of([section_of(text.lines())], 1)
+  outlines = Set.of(List.filled_by(20, index => {
+    printed = print(paper.deal(source, index + 1))
+    printed.lines().filter(line => line.cut(' ').0 is "PASSAGE" | "MORE" | "QUESTION").join("|")
+  }))
+
+  expect outlines.keys().sorted() == [
+    "PASSAGE 1-2 Once|MORE upon|QUESTION 1 1 shared|QUESTION 2 1 shared|QUESTION 3 1 alone",
+    "QUESTION 1 1 alone|PASSAGE 2-3 Once|MORE upon|QUESTION 2 1 shared|QUESTION 3 1 shared",
+  ]
+}
