@@ -17,7 +17,13 @@ pub data Question {
   points: Points,
   options: List<Text>,
   answer: Letter,
-} where answer < options.size <= max_options
+  movable: Size,  // how many options may move, after which the rest are pinned
+} where answer < options.size <= max_options and movable <= options.size
+
+// Whether the answer can be printed at this letter without moving a pinned option.
+pub fn Question.allows_key(self, key: Letter) -> Bool {
+  if @answer < @movable { key < @movable } else { key == @answer }
+}
 
 // What moves as one when a section is shuffled: a passage with its questions, or a single question
 // with no passage.

@@ -22,6 +22,7 @@ pub table Problem | advice: Str {
   refused_section | "a section was refused"
   unfinished      | "the input ended before FINISH"
   no_passage      | "there's no passage to end"
+  not_last        | "this option comes after one that's marked LAST"
 }
 
 pub data Mistake { line: Int, problem: Problem }

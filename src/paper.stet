@@ -1,20 +1,52 @@
 // One version of an exam.
 import random
-import ./exam { Exam, Points, Section }
+import ./exam { Exam, Letter, Points, Question, Section }
+import ./item { Item }
 
-pub data Paper { version: Int, title: Text, sections: List<Section> }
+// A paper has the shape of its exam, with a part for each section and a block for each group.
+pub data Paper { version: Int, title: Text, parts: List<Part> }
+pub data Part { title: Text, blocks: List<Block> }
+pub data Block { passage: List<Text>?, items: List<Item> }
 
-pub fn Paper.points(self) -> Points { @sections.sum(section => section.points()) }
+pub fn Paper.points(self) -> Points { @parts.sum(part => part.points()) }
+
+fn Part.points(self) -> Points {
+  @blocks.sum(block => block.items.sum(item => item.question.points))
+}
+
+pub fn Part.items(self) -> List<Item> { @blocks.flat_map(block => block.items) }
 
 // Versions are numbered from 1.
 pub fn deal(source: Exam, version: Int) -> Paper {
-  var sections = List<Section>()
+  var parts = List<Part>()
   for index, section in source.sections {
     var rng = generator(source.heading.seed, version, index)
-    sections.push(section.shuffled(edit rng))
+    shuffled = section.shuffled(edit rng)
+    keys = shuffled.questions().map(question => random_key(question, edit rng))
+    parts.push(lay_out(shuffled, keys, edit rng))
   }
 
-  Paper { version, title: source.heading.title, sections }
+  Paper { version, title: source.heading.title, parts }
+}
+
+fn random_key(question: Question, edit rng: random.Rng) -> Letter {
+  if question.answer < question.movable { rng.below(question.movable) } else { question.answer }
+}
+
+// `keys` has a letter for each of the section's questions, in order.
+fn lay_out(section: Section, keys: [Letter], edit rng: random.Rng) -> Part {
+  var blocks = List<Block>(), done = 0
+  for group in section.groups {
+    var items = List<Item>()
+    for index, question in group.questions {
+      items.push(Item(question, keys[done + index], edit rng))
+    }
+
+    done += items.size
+    blocks.push(Block { passage: group.passage, items })
+  }
+
+  Part { title: section.title, blocks }
 }
 
 // Each section of each version has its own generator, so that a change to one section doesn't

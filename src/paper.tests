@@ -1,7 +1,7 @@
 import ./samples { exam_of, plain_section }
 
 fn orders(dealt: Paper) -> List<List<Size>> {
-  dealt.sections.map(section => section.questions().map(question => question.number))
+  dealt.parts.map(part => part.items().map(item => item.question.number))
 }
 
 test "each version, section and seed gives another order" {

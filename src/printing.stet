@@ -1,6 +1,7 @@
 // Writes a paper as the lines that the teacher gets back.
-import ./exam { Group, Question, format_letter, format_points }
-import ./paper { Paper }
+import ./exam { format_letter, format_points }
+import ./item { Item }
+import ./paper { Block, Paper }
 
 // A question and its line of the key are written together, so they can't get different numbers.
 type Printer {
@@ -12,9 +13,9 @@ type Printer {
 
 pub fn print(dealt: Paper) -> Text {
   var printer = Printer {}
-  for section in dealt.sections {
-    printer.heading(section.title)
-    for group in section.groups { printer.group(group) }
+  for part in dealt.parts {
+    printer.heading(part.title)
+    for block in part.blocks { printer.block(block) }
   }
 
   total = format_points(dealt.points())
@@ -26,21 +27,24 @@ fn Printer.heading(edit self, title: Str) {
   @body.add("SECTION {@section_number} {title}\n")
 }
 
-fn Printer.group(edit self, group: Group) {
-  if group.passage is some(passage) {
-    @text("PASSAGE {@question_number + 1}-{@question_number + group.questions.size}", passage)
+fn Printer.block(edit self, block: Block) {
+  if block.passage is some(passage) {
+    @text("PASSAGE {@question_number + 1}-{@question_number + block.items.size}", passage)
   }
 
-  for question in group.questions { @question(question) }
+  for item in block.items { @item(item) }
 }
 
-fn Printer.question(edit self, question: Question) {
+fn Printer.item(edit self, item: Item) {
+  question = item.question
   @question_number += 1
   @text("QUESTION {@question_number} {format_points(question.points)}", question.text)
-  for letter, option in question.options { @body.add("OPTION {format_letter(letter)} {option}\n") }
+  for letter in 0..item.order.size {
+    @body.add("OPTION {format_letter(letter)} {item.option(letter)}\n")
+  }
 
   origin = "{@section_number}.{question.number}"
-  @key.add("KEY {@question_number} {format_letter(question.answer)} {origin}\n")
+  @key.add("KEY {@question_number} {format_letter(item.key)} {origin}\n")
 }
 
 fn Printer.text(edit self, start: Str, lines: [Text]) {

@@ -5,7 +5,7 @@ import ./mistake { Problem }
 const max_points: Points = 1000
 const blanks = ascii_set(" \t")
 
-pub data WrittenOption { text: Text, is_answer: Bool = false }
+pub data WrittenOption { text: Text, is_answer: Bool, is_last: Bool }
 
 // A line that's part of a section.
 pub type Content =
@@ -37,8 +37,7 @@ pub fn parse(bytes: [u8]) -> Command? fails Problem {
     "QUESTION" => :content(parse_question(rest))
     // Only one blank is dropped, so that verse and code keep their indentation.
     "MORE" => :content(:more(line.cut_in(blanks).1 else ""))
-    "OPTION" => :content(:option(WrittenOption { text: required(rest) }))
-    "ANSWER" => :content(:option(WrittenOption { text: required(rest), is_answer: true }))
+    "OPTION" | "ANSWER" | "LAST" => :content(:option(parse_option(line)))
     else => fail Problem.unknown_command
   }
 }
@@ -70,4 +69,23 @@ fn parse_question(text: Str) -> Content {
   points = Points.read(number) else fail Problem.bad_points
   if not (0 <= points <= max_points) { fail Problem.bad_points }
   :question(points, required(rest))
+}
+
+// Reads `[LAST] OPTION text`, or the same with ANSWER.
+fn parse_option(line: Str) -> WrittenOption {
+  var text = line, is_last = false
+  loop {
+    (word, rest) = first_word(text)
+    match word {
+      "LAST" => is_last = true
+      "OPTION" | "ANSWER" => return WrittenOption {
+        text: required(rest),
+        is_answer: word == "ANSWER",
+        is_last,
+      }
+      else => fail Problem.unknown_command
+    }
+
+    text = rest
+  }
 }

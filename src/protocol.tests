@@ -18,7 +18,9 @@ test "blank lines and comments are skipped" {
 }
 
 test "anything else is refused" {
-  expect parse("HELO there") fails :unknown_command
+  expect parse(
+    each("HELO there", "LAST", "LAST QUESTION 1 q", "END", "FINISH now")
+  ) fails :unknown_command
   expect parse([0xff]) fails :bad_text
   expect parse("EXAM 4 1 a{each("\r", "\u{1b}", "\u{85}")}b") fails :bad_text
 }

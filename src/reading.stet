@@ -58,6 +58,7 @@ fn Reader.question(edit self) -> Question {
     points,
     options: options.map(option => option.text),
     answer: Letter(answer),
+    movable: options.find_where(option => option.is_last) else options.size,
   }
 }
 
@@ -74,7 +75,11 @@ fn Reader.continued(edit self, first: Str) -> List<Text> {
 
 fn Reader.options(edit self) -> List<WrittenOption> {
   var options = List<WrittenOption>()
-  while @rest is [Line { content: :option(option), .. }, ..] {
+  while @rest is [Line { content: :option(option), number }, ..] {
+    if options.last() is some(previous) and previous.is_last and not option.is_last {
+      fail Mistake { line: number, problem: :not_last }
+    }
+
     options.push(option)
     @rest = @rest[1..]
   }

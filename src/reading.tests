@@ -71,3 +71,10 @@ test "a passage needs a question, and END PASSAGE needs a passage" {
     problem: :no_passage,
   }
 }
+
+test "only the options at the end can be marked LAST" {
+  expect section_of(["QUESTION 1 q", "OPTION x", "LAST OPTION y", "ANSWER z"]) fails Mistake {
+    line: 4,
+    problem: :not_last,
+  }
+}

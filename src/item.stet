@@ -1,0 +1,29 @@
+// A question as it stands on one paper. Only this module can make one, so the key and the order of
+// the options can't come apart.
+import random
+import ./exam { Letter, Question }
+
+pub type Item {
+  pub readonly question: Question,
+  pub readonly order: List<Letter>,  // for each letter on the paper, the teacher's letter
+  pub readonly key: Letter,
+}
+
+// Puts the answer at `key`, and the other options that may move in a random order.
+pub fn Item.new(question: Question, key: Letter, edit rng: random.Rng) -> Item {
+  require question.allows_key(key)
+
+  var order = List.filled_by(question.movable, letter => Letter(letter))
+  rng.shuffle(edit order)
+  for letter in question.movable..question.options.size { order.push(letter) }
+
+  order.swap(key, order.find(question.answer) else panic("every option has a place"))
+  Item { question, order, key }
+}
+
+// Returns the option that's printed at this letter.
+pub fn Item.option(self, letter: Letter) -> Text {
+  require letter < @order.size
+
+  @question.options[@order[letter]]
+}

@@ -1,0 +1,25 @@
+import ./samples { section_of }
+
+// Every order of the options that 200 shuffles give.
+fn orders(lines: [Str], key: Letter) -> List<Text> {
+  question = section_of(["QUESTION 1 q"] + lines).questions()[0]
+  var rng = random.new(1), seen = Set<Text>()
+  for _ in 0..200 {
+    item = Item(question, key, edit rng)
+    seen.add(List.filled_by(lines.size, letter => item.option(letter)).join(""))
+  }
+
+  seen.keys().sorted()
+}
+
+test "the other options take every order around the answer and the pinned ones" {
+  lines: List<Str> = [
+    "ANSWER !", "OPTION a", "OPTION b", "OPTION c", "LAST OPTION y", "LAST OPTION z",
+  ]
+  expect orders(lines, 2) == ["ab!cyz", "ac!byz", "ba!cyz", "bc!ayz", "ca!byz", "cb!ayz"]
+}
+
+test "a pinned answer stays where it is" {
+  expect orders(["OPTION a", "OPTION b", "LAST ANSWER !", "LAST OPTION z"], 2) == ["ab!z", "ba!z"]
+  expect orders(["LAST ANSWER T", "LAST OPTION F"], 0) == ["TF"]
+}
