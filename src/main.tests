@@ -83,8 +83,8 @@ test "each version comes back numbered, with its key and total" with scenarios {
       1 Quiz
       SECTION 1 Sums
       QUESTION 1 1 1 + 1?
-      OPTION A 3
-      OPTION B 2
+      OPTION A 2
+      OPTION B 3
       QUESTION 2 9 2 + 2?
       OPTION A 5
       OPTION B 4
@@ -92,11 +92,11 @@ test "each version comes back numbered, with its key and total" with scenarios {
       QUESTION 3 0.5 What does this print?
       MORE
       MORE   print(0)
-      OPTION A 0
-      OPTION B Nothing
-      KEY 1 B 1.1
+      OPTION A Nothing
+      OPTION B 0
+      KEY 1 A 1.1
       KEY 2 B 1.2
-      KEY 3 A 2.1
+      KEY 3 B 2.1
       TOTAL 10.5
 
       """

@@ -1,7 +1,8 @@
 // One version of an exam.
 import random
-import ./exam { Exam, Letter, Points, Question, Section }
+import ./exam { Exam, Letter, Points, Section }
 import ./item { Item }
+import ./spreading { Spreader }
 
 // A paper has the shape of its exam, with a part for each section and a block for each group.
 pub data Paper { version: Int, title: Text, parts: List<Part> }
@@ -14,23 +15,22 @@ fn Part.points(self) -> Points {
   @blocks.sum(block => block.items.sum(item => item.question.points))
 }
 
-pub fn Part.items(self) -> List<Item> { @blocks.flat_map(block => block.items) }
+pub fn Paper.key(self) -> List<Letter> {
+  @parts.flat_map(part => part.blocks.flat_map(block => block.items.map(item => item.key)))
+}
 
-// Versions are numbered from 1.
-pub fn deal(source: Exam, version: Int) -> Paper {
-  var parts = List<Part>()
+// Makes the next version, given the keys of all those before it.
+pub fn deal(source: Exam, earlier_keys: [List<Letter>]) -> Paper {
+  version = earlier_keys.size + 1
+  var spreader = Spreader(earlier_keys), parts = List<Part>()
   for index, section in source.sections {
     var rng = generator(source.heading.seed, version, index)
     shuffled = section.shuffled(edit rng)
-    keys = shuffled.questions().map(question => random_key(question, edit rng))
+    keys = spreader.choose(shuffled.questions(), edit rng)
     parts.push(lay_out(shuffled, keys, edit rng))
   }
 
   Paper { version, title: source.heading.title, parts }
-}
-
-fn random_key(question: Question, edit rng: random.Rng) -> Letter {
-  if question.answer < question.movable { rng.below(question.movable) } else { question.answer }
 }
 
 // `keys` has a letter for each of the section's questions, in order.

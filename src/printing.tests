@@ -1,12 +1,11 @@
-import ./samples { exam_of, section_of }
+import ./samples { papers_of, section_of }
 
 test "a passage is printed once, right before its questions, with their numbers" {
   options = "ANSWER x\nOPTION y\n"
   text = "QUESTION 1 alone\n{options}PASSAGE Once\nMORE upon\n"
     + "QUESTION 1 shared\n{options}".repeat(2)
-  source = exam_of([section_of(text.lines())], 1)
-  outlines = Set.of(List.filled_by(20, index => {
-    printed = print(paper.deal(source, index + 1))
+  outlines = Set.of(papers_of([section_of(text.lines())], 1, 20).map(dealt => {
+    printed = print(dealt)
     printed.lines().filter(line => line.cut(' ').0 is "PASSAGE" | "MORE" | "QUESTION").join("|")
   }))
 

@@ -1,5 +1,6 @@
 // Helpers that several modules' tests share.
 import ./exam { Exam, Heading, Section }
+import ./paper { Paper }
 import ./protocol
 import ./reading
 
@@ -21,6 +22,12 @@ pub fn plain_section(questions: Size, options: Size = 4) -> Section {
   section_of(question.repeat(questions).lines())
 }
 
-pub fn exam_of(sections: [Section], seed: u64) -> Exam {
-  Exam { heading: Heading { versions: 4, seed, title: "Sample" }, sections }
+pub fn papers_of(sections: [Section], seed: u64, versions: exam.VersionCount = 4) -> List<Paper> {
+  source = Exam { heading: Heading { versions, seed, title: "Sample" }, sections }
+  var papers = List<Paper>()
+  for _ in 0..versions {
+    papers.push(paper.deal(source, papers.map(dealt => dealt.key())))
+  }
+
+  papers
 }

@@ -2,7 +2,7 @@
 import cores
 import net
 import server/listener
-import ./exam { Exam }
+import ./exam { Exam, Letter }
 import ./mistake { Mistake, Problem }
 import ./paper
 import ./printing
@@ -49,10 +49,15 @@ fn read_line(edit connection: listener.Connection) -> List<u8> {
 
 // Only one version is in memory at a time, and other connections carry on while it's made.
 fn send_papers(edit connection: listener.Connection, source: Exam) {
-  for version in 1..=source.heading.versions {
-    text = cores.compute(() => printing.print(paper.deal(source, version)))
-      else fail listener.EndReason.aborted
+  var keys = List<List<Letter>>()
+  while keys.size < source.heading.versions {
+    (text, key) = cores.compute(() => {
+      dealt = paper.deal(source, keys)
+      (printing.print(dealt), dealt.key())
+    }) else fail listener.EndReason.aborted
+
     connection.send(text)
+    keys.push(key)
   }
 
   connection.send("DONE\n")
