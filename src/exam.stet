@@ -11,14 +11,30 @@ pub type Letter = Int where 0 <= it < max_options
 
 pub type Points = Decimal(2)
 
+// An option's text, cut at each letter that names another option. So "both A and C" has the texts
+// "both ", " and " and "", and the letters 0 and 2.
+pub data Wording { texts: List<Text>, letters: List<Letter> = [] }
+  where texts.size == letters.size + 1
+
+pub fn Wording.with_letters(self, letters: [Letter]) -> Text {
+  require letters.size == @letters.size
+
+  var text = @texts[0]
+  for index, letter in letters { text.add("{format_letter(letter)}{@texts[index + 1]}") }
+  text
+}
+
 pub data Question {
   number: Size,      // its place in the section as she wrote it, from 1
   text: List<Text>,  // a line at a time
   points: Points,
-  options: List<Text>,
+  options: List<Wording>,
   answer: Letter,
   movable: Size,  // how many options may move, after which the rest are pinned
-} where answer < options.size <= max_options and movable <= options.size
+}
+  where answer < options.size <= max_options
+    and movable <= options.size
+    and options.all(option => option.letters.all(letter => letter < options.size))
 
 // Whether the answer can be printed at this letter without moving a pinned option.
 pub fn Question.allows_key(self, key: Letter) -> Bool {

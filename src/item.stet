@@ -17,7 +17,7 @@ pub fn Item.new(question: Question, key: Letter, edit rng: random.Rng) -> Item {
   rng.shuffle(edit order)
   for letter in question.movable..question.options.size { order.push(letter) }
 
-  order.swap(key, order.find(question.answer) else panic("every option has a place"))
+  order.swap(key, place_of(order, question.answer))
   Item { question, order, key }
 }
 
@@ -25,5 +25,17 @@ pub fn Item.new(question: Question, key: Letter, edit rng: random.Rng) -> Item {
 pub fn Item.option(self, letter: Letter) -> Text {
   require letter < @order.size
 
-  @question.options[@order[letter]]
+  @question.options[@order[letter]].with_letters(@letters_named_by(letter))
+}
+
+// Returns this paper's letters for the options that the one at `letter` names.
+fn Item.letters_named_by(self, letter: Letter) -> List<Letter> {
+  require letter < @order.size
+
+  @question.options[@order[letter]].letters.map(written => place_of(@order, written))
+}
+
+// Returns the letter on the paper for the option that the teacher wrote at `written`.
+fn place_of(order: [Letter], written: Letter) -> Letter {
+  order.find(written) else panic("every option has a place")
 }

@@ -23,3 +23,15 @@ test "a pinned answer stays where it is" {
   expect orders(["OPTION a", "OPTION b", "LAST ANSWER !", "LAST OPTION z"], 2) == ["ab!z", "ba!z"]
   expect orders(["LAST ANSWER T", "LAST OPTION F"], 0) == ["TF"]
 }
+
+test "a reference follows the option that it names, unless it's LITERAL" {
+  lines: List<Str> = [
+    "ANSWER x;",
+    "OPTION y;",
+    "LAST OPTION @A then @B;",
+    "LAST OPTION not @C;",
+    "LITERAL LAST OPTION @A",
+  ]
+  expect orders(lines, 0) == ["x;y;A then B;not C;@A"]
+  expect orders(lines, 1) == ["y;x;B then A;not C;@A"]
+}

@@ -1,28 +1,30 @@
 // Everything that can be wrong with what a teacher sends. A problem's name is its code on the wire.
 
-pub table Problem | advice: Str {
-  bad_text        | "a line must be UTF-8, with no control characters but tabs"
-  unknown_command | "this line doesn't begin with a command"
-  missing_text    | "this command needs some text"
-  bad_versions    | "the number of versions must be from 1 to 26"
-  bad_seed        | "the seed must be a whole number from 0 to 18446744073709551615"
-  bad_points      | "points must be from 0 to 1000, with at most two decimal places"
-  stray_line      | "an option must follow a question, and MORE must follow the text that it continues"
-  no_questions    | "this needs at least one question under it"
-  option_count    | "a question needs from 2 to 26 options, counting its answer"
-  no_answer       | "this question has no ANSWER"
-  two_answers     | "this question has more than one ANSWER"
-  no_exam         | "begin with EXAM, the number of versions, a seed and a title"
-  second_exam     | "a connection carries only one exam"
-  no_section      | "this line must be inside a section"
-  section_open    | "the last section still needs its END SECTION"
-  long_line       | "a line may have at most 16 KiB"
-  too_large       | "an exam may have at most 500 sections and 1 MiB"
-  no_sections     | "an exam needs at least one section"
-  refused_section | "a section was refused"
-  unfinished      | "the input ended before FINISH"
-  no_passage      | "there's no passage to end"
-  not_last        | "this option comes after one that's marked LAST"
+pub table Problem    | advice: Str {
+  bad_text           | "a line must be UTF-8, with no control characters but tabs"
+  unknown_command    | "this line doesn't begin with a command"
+  missing_text       | "this command needs some text"
+  bad_versions       | "the number of versions must be from 1 to 26"
+  bad_seed           | "the seed must be a whole number from 0 to 18446744073709551615"
+  bad_points         | "points must be from 0 to 1000, with at most two decimal places"
+  stray_line         | "an option must follow a question, and MORE must follow the text that it continues"
+  no_questions       | "this needs at least one question under it"
+  option_count       | "a question needs from 2 to 26 options, counting its answer"
+  no_answer          | "this question has no ANSWER"
+  two_answers        | "this question has more than one ANSWER"
+  no_exam            | "begin with EXAM, the number of versions, a seed and a title"
+  second_exam        | "a connection carries only one exam"
+  no_section         | "this line must be inside a section"
+  section_open       | "the last section still needs its END SECTION"
+  long_line          | "a line may have at most 16 KiB"
+  too_large          | "an exam may have at most 500 sections and 1 MiB"
+  no_sections        | "an exam needs at least one section"
+  refused_section    | "a section was refused"
+  unfinished         | "the input ended before FINISH"
+  no_passage         | "there's no passage to end"
+  not_last           | "this option comes after one that's marked LAST"
+  no_such_option     | "this names an option that isn't there; if it names none, mark it LITERAL"
+  circular_reference | "this names itself, or a later option that names others; if it names none, mark it LITERAL"
 }
 
 pub data Mistake { line: Int, problem: Problem }

@@ -5,7 +5,7 @@ import ./mistake { Problem }
 const max_points: Points = 1000
 const blanks = ascii_set(" \t")
 
-pub data WrittenOption { text: Text, is_answer: Bool, is_last: Bool }
+pub data WrittenOption { text: Text, is_answer: Bool, is_last: Bool, is_literal: Bool }
 
 // A line that's part of a section.
 pub type Content =
@@ -37,7 +37,7 @@ pub fn parse(bytes: [u8]) -> Command? fails Problem {
     "QUESTION" => :content(parse_question(rest))
     // Only one blank is dropped, so that verse and code keep their indentation.
     "MORE" => :content(:more(line.cut_in(blanks).1 else ""))
-    "OPTION" | "ANSWER" | "LAST" => :content(:option(parse_option(line)))
+    "OPTION" | "ANSWER" | "LAST" | "LITERAL" => :content(:option(parse_option(line)))
     else => fail Problem.unknown_command
   }
 }
@@ -71,17 +71,19 @@ fn parse_question(text: Str) -> Content {
   :question(points, required(rest))
 }
 
-// Reads `[LAST] OPTION text`, or the same with ANSWER.
+// Reads `[LAST] [LITERAL] OPTION text`, or the same with ANSWER.
 fn parse_option(line: Str) -> WrittenOption {
-  var text = line, is_last = false
+  var text = line, is_last = false, is_literal = false
   loop {
     (word, rest) = first_word(text)
     match word {
       "LAST" => is_last = true
+      "LITERAL" => is_literal = true
       "OPTION" | "ANSWER" => return WrittenOption {
         text: required(rest),
         is_answer: word == "ANSWER",
         is_last,
+        is_literal,
       }
       else => fail Problem.unknown_command
     }

@@ -1,9 +1,12 @@
 // Builds a section from its lines, or finds a mistake in them.
-import ./exam { Group, Letter, Question, Section }
+import ./exam { Group, Letter, Question, Section, Wording }
 import ./mistake { Mistake }
 import ./protocol { Content, WrittenOption }
+import ./references
 
 pub data Line { number: Int, content: Content }
+
+data OptionLine { number: Int, option: WrittenOption }
 
 type Reader { rest: [Line], question_count: Size = 0 }
 
@@ -47,18 +50,20 @@ fn Reader.question(edit self) -> Question {
   options = @options()
   if not (2 <= options.size <= exam.max_options) { fail Mistake { line, problem: :option_count } }
 
-  answer = options.find_where(option => option.is_answer)
+  answer = options.find_where(written => written.option.is_answer)
     else fail Mistake { line, problem: :no_answer }
-  if options.count(option => option.is_answer) > 1 { fail Mistake { line, problem: :two_answers } }
+  if options.count(written => written.option.is_answer) > 1 {
+    fail Mistake { line, problem: :two_answers }
+  }
 
   @question_count += 1
   Question {
     number: @question_count,
     text,
     points,
-    options: options.map(option => option.text),
+    options: read_wordings(options),
     answer: Letter(answer),
-    movable: options.find_where(option => option.is_last) else options.size,
+    movable: options.find_where(written => written.option.is_last) else options.size,
   }
 }
 
@@ -73,16 +78,37 @@ fn Reader.continued(edit self, first: Str) -> List<Text> {
   text
 }
 
-fn Reader.options(edit self) -> List<WrittenOption> {
-  var options = List<WrittenOption>()
+fn Reader.options(edit self) -> List<OptionLine> {
+  var options = List<OptionLine>()
   while @rest is [Line { content: :option(option), number }, ..] {
-    if options.last() is some(previous) and previous.is_last and not option.is_last {
+    if options.last() is some(previous) and previous.option.is_last and not option.is_last {
       fail Mistake { line: number, problem: :not_last }
     }
 
-    options.push(option)
+    options.push(OptionLine { number, option })
     @rest = @rest[1..]
   }
 
   options
+}
+
+fn read_wordings(options: [OptionLine]) -> List<Wording> {
+  wordings = options.map(written => {
+    if written.option.is_literal { return Wording { texts: [written.option.text] } }
+    references.read(written.option.text)
+  })
+
+  for index, wording in wordings {
+    line = options[index].number
+    for letter in wording.letters {
+      named = wordings.get(letter) else fail Mistake { line, problem: :no_such_option }
+
+      // Any circle of references has a step that doesn't go backward.
+      if letter >= index and not named.letters.is_empty() {
+        fail Mistake { line, problem: :circular_reference }
+      }
+    }
+  }
+
+  wordings
 }

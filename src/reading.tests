@@ -14,7 +14,7 @@ test "questions are numbered, and keep their text, options and answer" {
   expect section.questions().map(question => question.number) == [1, 2]
   expect section.questions().map(question => question.answer) == [1, 0]
   expect section.questions()[0].text == ["What does this print?", "  print(1 + 1)", ""]
-  expect section.questions()[0].options == ["11", "2"]
+  expect section.questions()[0].options.flat_map(option => option.texts) == ["11", "2"]
   expect section.points() == 2.5
 }
 
@@ -76,5 +76,22 @@ test "only the options at the end can be marked LAST" {
   expect section_of(["QUESTION 1 q", "OPTION x", "LAST OPTION y", "ANSWER z"]) fails Mistake {
     line: 4,
     problem: :not_last,
+  }
+}
+
+test "a reference must name an option that's there, and mustn't lead back to itself" {
+  expect section_of(["QUESTION 1 q", "ANSWER x", "OPTION @A or @C"]) fails Mistake {
+    line: 3,
+    problem: :no_such_option,
+  }
+
+  expect section_of(["QUESTION 1 q", "ANSWER x", "OPTION not @B"]) fails Mistake {
+    line: 3,
+    problem: :circular_reference,
+  }
+
+  expect section_of(["QUESTION 1 q", "ANSWER x", "OPTION not @C", "OPTION not @B"]) fails Mistake {
+    line: 3,
+    problem: :circular_reference,
   }
 }
