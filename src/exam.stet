@@ -13,8 +13,11 @@ pub type Points = Decimal(2)
 
 // An option's text, cut at each letter that names another option. So "both A and C" has the texts
 // "both ", " and " and "", and the letters 0 and 2.
-pub data Wording { texts: List<Text>, letters: List<Letter> = [] }
-  where texts.size == letters.size + 1
+pub data Wording {
+  texts: List<Text>,
+  letters: List<Letter> = [],
+  is_list: Bool = false,  // whether it means the same with its letters in any order
+} where texts.size == letters.size + 1
 
 pub fn Wording.with_letters(self, letters: [Letter]) -> Text {
   require letters.size == @letters.size

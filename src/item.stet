@@ -32,7 +32,9 @@ pub fn Item.option(self, letter: Letter) -> Text {
 fn Item.letters_named_by(self, letter: Letter) -> List<Letter> {
   require letter < @order.size
 
-  @question.options[@order[letter]].letters.map(written => place_of(@order, written))
+  wording = @question.options[@order[letter]]
+  letters = wording.letters.map(written => place_of(@order, written))
+  if wording.is_list { letters.sorted() } else { letters }
 }
 
 // Returns the letter on the paper for the option that the teacher wrote at `written`.

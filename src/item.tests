@@ -35,3 +35,13 @@ test "a reference follows the option that it names, unless it's LITERAL" {
   expect orders(lines, 0) == ["x;y;A then B;not C;@A"]
   expect orders(lines, 1) == ["y;x;B then A;not C;@A"]
 }
+
+test "a list of letters is put back in alphabetical order" {
+  lines: List<Str> = [
+    "ANSWER x;",
+    "OPTION y;",
+    "LAST OPTION both A and B;",
+    "LAST OPTION A but not B",
+  ]
+  expect orders(lines, 1) == ["y;x;both A and B;B but not A"]
+}

@@ -95,7 +95,7 @@ fn Reader.options(edit self) -> List<OptionLine> {
 fn read_wordings(options: [OptionLine]) -> List<Wording> {
   wordings = options.map(written => {
     if written.option.is_literal { return Wording { texts: [written.option.text] } }
-    references.read(written.option.text)
+    references.read(written.option.text, options.size)
   })
 
   for index, wording in wordings {

@@ -1,6 +1,6 @@
 // Shows each letter that was taken as a reference as a Z.
 fn found_in(text: Str) -> Text {
-  wording = read(text)
+  wording = read(text, 5)
   wording.with_letters(wording.letters.map(_ => Letter(25)))
 }
 
@@ -8,4 +8,45 @@ test "a letter after @ is a reference, and the rest is left alone" {
   expect found_in("Vitamin A, as in @B (or @c)") == "Vitamin A, as in Z (or Z)"
   expect found_in("«@A» y también @C") == "«Z» y también Z"
   expect found_in("@Override or ann@bé.org @") == "@Override or ann@bé.org @"
+}
+
+test "a plain reference needs no marks" {
+  for (written, found) in [
+    ("both A and C", "both Z and Z"),
+    ("Neither (a) nor (b).", "Neither (Z) nor (Z)."),
+    ("A, B, and D are all correct", "Z, Z, and Z are all correct"),
+    ("A&B", "Z&Z"),
+    ("BOTH A\u{a0}AND B", "BOTH Z\u{a0}AND Z"),
+    ("A only", "Z only"),
+    ("Same as option B", "Same as option Z"),
+    ("A true, B false", "Z true, Z false"),
+    ("All of the above except B", "All of the above except Z"),
+  ] {
+    expect found_in(written) == found
+  }
+}
+
+test "other letters are left alone" {
+  text = each(
+    "B",
+    "Vitamin C",
+    "A cat and a dog",
+    "A false choice",
+    "X or Y",
+    "I only",
+    "I and II",
+    "a + b",
+    "f(a, b)",
+    "100 °C",
+    "Vitamin C and a protein",
+  )
+  expect found_in(text) == text
+}
+
+test "only a single list may have its letters sorted" {
+  expect read(each("both A and C", "neither B nor A", "A, B, or D only"), 5).is_list
+  expect not read(
+    each("A but not B", "A and B, or C", "A and B or C", "not A and B", "@A and @B"),
+    5,
+  ).is_list
 }
