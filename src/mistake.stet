@@ -25,6 +25,8 @@ pub table Problem    | advice: Str {
   not_last           | "this option comes after one that's marked LAST"
   no_such_option     | "this names an option that isn't there; if it names none, mark it LITERAL"
   circular_reference | "this names itself, or a later option that names others; if it names none, mark it LITERAL"
+  unclear_reference  | "put @ before each letter that names an option, or mark this LITERAL"
+  unpinned_above     | "this speaks of the options above it, so mark it LAST, or else LITERAL"
 }
 
 pub data Mistake { line: Int, problem: Problem }

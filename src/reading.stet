@@ -1,6 +1,6 @@
 // Builds a section from its lines, or finds a mistake in them.
 import ./exam { Group, Letter, Question, Section, Wording }
-import ./mistake { Mistake }
+import ./mistake { Mistake, Problem }
 import ./protocol { Content, WrittenOption }
 import ./references
 
@@ -25,13 +25,15 @@ fn Reader.group(edit self) -> Group {
 
   line = @rest[0].number
   if @rest[0].content is :end_passage { fail Mistake { line, problem: :no_passage } }
-  :passage(first) = @rest[0].content else return Group { passage: none, questions: [@question()] }
+  :passage(first) = @rest[0].content
+    else return Group { passage: none, questions: [@question(Set())] }
   @rest = @rest[1..]
   passage = @continued(first)
+  labels = labels_of(passage)
 
   var questions = List<Question>()
   while @rest is [Line { content: :question(_, _) | :option(_) | :more(_), .. }, ..] {
-    questions.push(@question())
+    questions.push(@question(labels))
   }
 
   if questions.is_empty() { fail Mistake { line, problem: :no_questions } }
@@ -40,7 +42,7 @@ fn Reader.group(edit self) -> Group {
   Group { passage, questions }
 }
 
-fn Reader.question(edit self) -> Question {
+fn Reader.question(edit self, passage_labels: Set<Text>) -> Question {
   require not @rest.is_empty()
 
   line = @rest[0].number
@@ -61,7 +63,7 @@ fn Reader.question(edit self) -> Question {
     number: @question_count,
     text,
     points,
-    options: read_wordings(options),
+    options: read_wordings(options, passage_labels.union(labels_of(text))),
     answer: Letter(answer),
     movable: options.find_where(written => written.option.is_last) else options.size,
   }
@@ -92,10 +94,24 @@ fn Reader.options(edit self) -> List<OptionLine> {
   options
 }
 
-fn read_wordings(options: [OptionLine]) -> List<Wording> {
+fn labels_of(lines: [Text]) -> Set<Text> {
+  var labels = Set<Text>()
+  for line in lines { labels.extend(references.labels_in(line)) }
+  labels
+}
+
+// `labels` has the letters that the question's text and passage use for things of their own.
+fn read_wordings(options: [OptionLine], take labels: Set<Text>) -> List<Wording> {
+  for OptionLine { option, .. } in options {
+    if option.is_literal or not references.looks_like_reference(option.text) {
+      labels.extend(references.labels_in(option.text))
+    }
+  }
+
   wordings = options.map(written => {
-    if written.option.is_literal { return Wording { texts: [written.option.text] } }
-    references.read(written.option.text, options.size)
+    read_wording(written.option, options.size, labels) catch problem {
+      fail Mistake { line: written.number, problem }
+    }
   })
 
   for index, wording in wordings {
@@ -111,4 +127,10 @@ fn read_wordings(options: [OptionLine]) -> List<Wording> {
   }
 
   wordings
+}
+
+fn read_wording(option: WrittenOption, option_count: Size, labels: Set<Text>) -> Wording {
+  if option.is_literal { return Wording { texts: [option.text] } }
+  if not option.is_last and references.depends_on_place(option.text) { fail Problem.unpinned_above }
+  references.read(option.text, option_count, labels)
 }

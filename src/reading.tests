@@ -95,3 +95,30 @@ test "a reference must name an option that's there, and mustn't lead back to its
     problem: :circular_reference,
   }
 }
+
+test "a plain reference is doubtful if the question uses its letters for something else" {
+  start = each(
+    "QUESTION 1 Which of A and B is larger?\nANSWER x\nOPTION y",
+    "PASSAGE Take points A and B.\nQUESTION 1 q\nANSWER x\nOPTION y",
+    "QUESTION 1 Which blood group?\nANSWER B\nOPTION A",
+    "QUESTION 1 q\nLITERAL ANSWER A only\nLITERAL OPTION B only",
+  )
+  expect section_of("{start}\nOPTION Both A and B".lines()) fails Mistake {
+    problem: :unclear_reference,
+    ..,
+  }
+
+  marked = section_of("{start}\nOPTION Both @A and @B\nLITERAL OPTION Both A and B".lines())
+  expect marked.questions()[0].options.map(option => option.letters.size) == [0, 0, 2, 0]
+}
+
+test "none of the above has to be pinned" {
+  start = "QUESTION 1 q\nANSWER x\n"
+  expect section_of("{start}OPTION None of the Above".lines()) fails Mistake {
+    line: 3,
+    problem: :unpinned_above,
+  }
+
+  expect section_of("{start}LAST OPTION None of the above".lines()).questions()[0].movable == 1
+  expect section_of("{start}LITERAL OPTION The above map".lines()).questions()[0].movable == 2
+}

@@ -1,13 +1,16 @@
-// Finds the letters in an option's text that name other options.
+// Finds the letters in an option's text that name other options. A wrong guess either way would
+// spoil the key, so a doubtful option is refused until the teacher marks it.
 import unicode
 import ./exam { Letter, Wording }
+import ./mistake { Problem }
 
 // A word, or one character of punctuation. `at` is its offset in bytes.
 data Token { at: Size, text: Str, role: Role }
 
-type Role = letter(Letter) | joiner | comma | qualifier | noun | verdict | filler | other
+type Role = letter(Letter) | joiner | comma | qualifier | noun | verdict | filler | link | other
 
-// A plain reference has only letters and these words.
+// A plain reference has only letters and these words, apart from the links. A link may make a range
+// or a formula, which new letters wouldn't fit.
 table role_of_word(word: Str) -> Role {
   "and" or "or" or "nor" or "&"       => :joiner
   ","                                 => :comma
@@ -18,22 +21,45 @@ table role_of_word(word: Str) -> Role {
   "true" or "correct" or "right"      => :verdict
   "false" or "incorrect" or "wrong"   => :verdict
   "is" or "are" or "as" or "of" or "the" or "above" or "." or ";" => :filler
+  "to" or "through" or "-" or "–" or "+" or "/" => :link
   else                                => :other
 }
 
 // If any letters are marked, as in "@A, but only in winter", they're the references. Otherwise
-// an option has references only if it says nothing else, as in "both A and C".
-pub fn read(text: Str, option_count: Size) -> Wording {
-  all = tokens(text)
-  marked = all.filter(token => token.is_letter() and text[..token.at].ends_with("@"))
+// an option has references only if it says nothing else, as in "both A and C". `labels` has the
+// letters that the question uses for other things.
+pub fn read(text: Str, option_count: Size, labels: Set<Text> = Set()) -> Wording fails Problem {
+  tokens = tokenize(text)
+  marked = tokens.filter(token => token.is_marked_in(text))
   if not marked.is_empty() { return cut_at(text, marked) }
 
   // Letters such as those of "X or Y" and "I only" aren't any option's.
-  if all.any(token => token.names_one_of(option_count)) and is_plain_reference(all) {
-    return Wording { ..cut_at(text, all), is_list: is_list(all) }
+  if tokens.any(token => token.names_one_of(option_count)) and is_plain_reference(tokens) {
+    if tokens.all(token => not token.is_letter() or labels.has(token.text)) {
+      fail Problem.unclear_reference
+    }
+
+    return Wording { ..cut_at(text, tokens), is_list: is_list(tokens) }
   }
 
+  if may_hold_reference(tokens, option_count) { fail Problem.unclear_reference }
   Wording { texts: [text] }
+}
+
+// Returns the letters that stand alone in a text, as in "points A and B".
+pub fn labels_in(text: Str) -> List<Text> {
+  tokenize(text)
+    .filter(token => token.is_letter() and not token.is_marked_in(text))
+    .map(token => Text(token.text))
+}
+
+// True of a text such as "both A and C", whatever its question is.
+pub fn looks_like_reference(text: Str) -> Bool { is_plain_reference(tokenize(text)) }
+
+// True of an option such as "none of the above", which means something else if it moves.
+pub fn depends_on_place(text: Str) -> Bool {
+  lower = text.lower_ascii()
+  ["the above", "all of above", "none of above"].any(phrase => lower.contains(phrase))
 }
 
 // Cuts the text at each of these tokens that's a letter.
@@ -51,33 +77,60 @@ fn cut_at(text: Str, cuts: [Token]) -> Wording {
 }
 
 // Letters alone don't count, since "B" may be a blood group and "A, C, B" a route.
-fn is_plain_reference(all: [Token]) -> Bool {
-  all.all(token => token.role is not :other)
-    and all.any(token => token.role is :joiner | :qualifier | :noun | :verdict)
-    and not has_only_an_article(all)
+fn is_plain_reference(tokens: [Token]) -> Bool {
+  tokens.all(token => token.role is not :link | :other)
+    and tokens.any(token => token.role is :joiner | :qualifier | :noun | :verdict)
+    and not has_only_an_article(tokens)
 }
 
 // True if the only letter is the "a" of a phrase such as "a false choice".
-fn has_only_an_article(all: [Token]) -> Bool {
-  if all.count(token => token.is_letter()) != 1 { return false }
-  at = all.find_where(token => token.text is "a" | "A") else return false
-  all.get(at + 1)?.role is some(:noun | :verdict)
+fn has_only_an_article(tokens: [Token]) -> Bool {
+  if tokens.count(token => token.is_letter()) != 1 { return false }
+  at = tokens.find_where(token => token.text is "a" | "A") else return false
+  tokens.get(at + 1)?.role is some(:noun | :verdict)
 }
 
 // True if the letters are one list, such as "A, B and D", which means the same in any order.
-fn is_list(all: [Token]) -> Bool {
-  first = all.find_where(token => token.is_letter()) else return false
-  last = all.find_last_where(token => token.is_letter()) else return false
-  if first == last or all[..first].any(token => token.text.equals_no_case_ascii("not")) {
+fn is_list(tokens: [Token]) -> Bool {
+  first = tokens.find_where(token => token.is_letter()) else return false
+  last = tokens.find_last_where(token => token.is_letter()) else return false
+  if first == last or tokens[..first].any(token => token.text.equals_no_case_ascii("not")) {
     return false
   }
 
-  all[last - 1].role is :joiner
-    and all[first..last - 1].all(token => token.role is :letter(_) | :comma)
+  tokens[last - 1].role is :joiner
+    and tokens[first..last - 1].all(token => token.role is :letter(_) | :comma)
+}
+
+// True if letters are used as a reference would use them, though among other words.
+fn may_hold_reference(tokens: [Token], option_count: Size) -> Bool {
+  for at, token in tokens {
+    if not token.names_one_of(option_count) { continue }
+    if is_paired(token, tokens[at + 1..], option_count) { return true }
+    if not token.is_capital() { continue }
+
+    // These are for "A, but only in winter", and for "faster than option B".
+    if at == 0 and tokens.get(1)?.role is some(:comma | :joiner | :qualifier) { return true }
+    if at > 0 and tokens[at - 1].role is :noun { return true }
+  }
+
+  false
+}
+
+// True if a letter is joined to the next, as in "vitamins A and C" or "A through C". Small letters
+// need a word between them, since "f(a, b)" and "a + b" are algebra.
+fn is_paired(first: Token, following: [Token], option_count: Size) -> Bool {
+  gap = following.find_where(token => token.role is not :joiner | :comma | :qualifier | :link)
+    else return false
+  second = following[gap]
+  if gap == 0 or not second.names_one_of(option_count) { return false }
+  if first.is_capital() { return second.is_capital() }
+
+  not second.is_capital() and following[..gap].any(token => token.role is :joiner | :qualifier)
 }
 
 // Leaves out spaces and parentheses, so that "(a) and (c)" reads as "a and c".
-fn tokens(text: Str) -> List<Token> {
+fn tokenize(text: Str) -> List<Token> {
   var found = List<Token>(), rest = text
   while rest.chars.first() is some(first) {
     (word, _) = unicode.split_prefix_where(rest, c => unicode.is_letter(c) or unicode.is_digit(c))
@@ -98,6 +151,10 @@ fn role_of(piece: Str) -> Role {
 }
 
 fn Token.is_letter(self) -> Bool { @role is :letter(_) }
+
+fn Token.is_capital(self) -> Bool { @text.bytes is ['A'..='Z'] }
+
+fn Token.is_marked_in(self, text: Str) -> Bool { @is_letter() and text[..@at].ends_with("@") }
 
 fn Token.names_one_of(self, option_count: Size) -> Bool {
   @role is :letter(letter) and letter < option_count

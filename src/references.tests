@@ -50,3 +50,27 @@ test "only a single list may have its letters sorted" {
     5,
   ).is_list
 }
+
+test "a doubtful option is refused" {
+  text = each(
+    "Vitamins A and C",
+    "Both A and C are mammals",
+    "sides a and b",
+    "A through C",
+    "A–C only",
+    "A and/or B",
+    "A, C",
+    "A, but only in winter",
+    "Faster than option B",
+  )
+  expect read(text, 5) fails :unclear_reference
+}
+
+test "reading changes nothing but letters and their marks" (start: Text, end: Text) {
+  for middle in ["", " @B ", " A and c"] {
+    written = start + middle + end
+    wording = read(written, 5) catch _ { continue }
+    printed = wording.with_letters(wording.letters)
+    expect printed.replace("@", "").lower_ascii() == written.replace("@", "").lower_ascii()
+  }
+}
