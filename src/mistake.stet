@@ -19,7 +19,7 @@ pub table Problem    | advice: Str {
   long_line          | "a line may have at most 16 KiB"
   too_large          | "an exam may have at most 500 sections and 1 MiB"
   no_sections        | "an exam needs at least one section"
-  refused_section    | "a section was refused"
+  no_such_section    | "REDO needs the number of a section that was already sent"
   unfinished         | "the input ended before FINISH"
   no_passage         | "there's no passage to end"
   not_last           | "this option comes after one that's marked LAST"

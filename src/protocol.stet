@@ -15,7 +15,13 @@ pub type Content =
   | more(Text)
   | option(WrittenOption)
 
-pub type Command = exam(Heading) | section(title: Text) | content(Content) | end_section | finish
+pub type Command =
+  | exam(Heading)
+  | section(title: Text)
+  | redo(number: Int, title: Text)
+  | content(Content)
+  | end_section
+  | finish
 
 // Returns none for a blank line or a comment.
 pub fn parse(bytes: [u8]) -> Command? fails Problem {
@@ -30,6 +36,7 @@ pub fn parse(bytes: [u8]) -> Command? fails Problem {
   match keyword {
     "EXAM" => :exam(parse_heading(rest))
     "SECTION" => :section(required(rest))
+    "REDO" => parse_redo(rest)
     "END" if rest == "SECTION" => :end_section
     "FINISH" if rest.is_empty() => :finish
     "PASSAGE" => :content(:passage(required(rest)))
@@ -62,6 +69,11 @@ fn parse_heading(text: Str) -> Heading {
     seed: seed.to_u64() else fail Problem.bad_seed,
     title: required(title),
   }
+}
+
+fn parse_redo(text: Str) -> Command {
+  (number, title) = first_word(text)
+  :redo(number.parse_digits(10) else fail Problem.no_such_section, required(title))
 }
 
 fn parse_question(text: Str) -> Content {

@@ -5,7 +5,7 @@ import ./mistake { Mistake, Problem }
 import ./protocol { Command }
 import ./reading
 
-pub const max_exam_size = 1 << 20
+const max_exam_size = 1 << 20
 const max_sections = 500
 
 pub type Session {
@@ -58,7 +58,7 @@ fn Session.objection(self, command: Command) -> Problem? {
 
   match command {
     :exam(_) => :second_exam
-    :section(_) | :finish => if @open is none { none } else { :section_open }
+    :section(_) | :redo(_, _) | :finish => if @open is none { none } else { :section_open }
     :content(_) | :end_section => if @open is none { :no_section } else { none }
   }
 }
@@ -75,6 +75,11 @@ fn Session.run(edit self, take command: Command) -> Response {
       if @sections.size >= max_sections { fail @mistake(:too_large) }
       @open = OpenSection { index: @sections.size, title, line: @line }
       @sections.push(none)
+    }
+    :redo(number, title) => {
+      if not (1 <= number <= @sections.size) { fail @mistake(:no_such_section) }
+      @open = OpenSection { index: number - 1, title, line: @line }
+      @sections[number - 1] = none
     }
     :content(content) => {
       edit open = @open else panic("a section is open")
@@ -101,7 +106,9 @@ fn Session.end_section(edit self) -> Text {
 // looked at the replies.
 fn Session.finish(self) -> Response {
   if @sections.is_empty() { fail @mistake(:no_sections) }
-  if @sections.has(none) { fail @mistake(:refused_section) }
+  if @sections.find(none) is some(index) {
+    return :reply("MISSING section {index + 1}: send it again with REDO, and then FINISH\n")
+  }
 
   heading = @heading else panic("EXAM comes first")
   :finished(Exam { heading, sections: @sections.filter_map(section => section) })

@@ -61,8 +61,26 @@ test "FINISH gives the exam only when all of its sections are in" {
   expect replies_to("{begin}SECTION a\n{good}SECTION b\n{good}FINISH").last() == "a b"
   expect replies_to("{begin}FINISH") fails Mistake { problem: :no_sections, .. }
   expect replies_to("{begin}SECTION a\nFINISH") fails Mistake { problem: :section_open, .. }
-  expect replies_to("{begin}SECTION a\nEND SECTION\nSECTION b\n{good}FINISH") fails Mistake {
-    problem: :refused_section,
-    ..,
+  expect replies_to("{begin}SECTION a\nEND SECTION\nSECTION b\n{good}FINISH").last()
+    == "MISSING section 1"
+}
+
+test "REDO puts a section in the place of a refused or an accepted one" {
+  var session = Session()
+  _ = session.send("{begin}SECTION a\n{each(good, "END SECTION\n")}SECTION b\n{good}")
+  expect session.send("REDO 1 c\n{good}FINISH") == ["OK section 1 questions 1 points 1.5", "c b"]
+}
+
+test "a refused REDO doesn't bring back what it was meant to replace" {
+  var session = Session()
+  expect session.send("{begin}SECTION a\n{good}REDO 1 b\nEND SECTION\nFINISH").last()
+    == "MISSING section 1"
+  expect session.send("REDO 1 c\n{good}FINISH").last() == "c"
+}
+
+test "REDO needs a section that was sent" {
+  expect replies_to("{begin}SECTION a\n{good}REDO {each("0", "2", "x")} b") fails Mistake {
+    line: 7,
+    problem: :no_such_section,
   }
 }
