@@ -1,6 +1,7 @@
 // These tests run the real main on a simulated network and clock.
 import tasks
 import server/scenarios { checkpoint, send_sigterm, wait, write_bytes }
+import ./audit { QuestionPlan }
 
 fn with_server(scenario: fn()) {
   scenarios.run(main, settings: ["--listen", "127.0.0.1:8090"], scenario)
@@ -113,5 +114,18 @@ test "teachers who send at the same time get what each would get alone" with sce
     }))
 
     expect together == alone
+  })
+}
+
+test "any exam's papers keep the rules, and come out the same a second time" (
+  first: QuestionPlan,
+  rest: List<QuestionPlan>,
+  seed: u64,
+) with scenarios {
+  sample = audit.write([first] + rest, seed)
+  with_server(() => {
+    reply = send_last("a", sample.text)
+    sample.check(reply)
+    expect send_last("b", sample.text) == reply
   })
 }
