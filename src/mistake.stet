@@ -17,7 +17,7 @@ pub table Problem    | advice: Str {
   no_section         | "this line must be inside a section"
   section_open       | "the last section still needs its END SECTION"
   long_line          | "a line may have at most 16 KiB"
-  too_large          | "an exam may have at most 500 sections and 1 MiB"
+  too_large          | "an exam may have at most 500 sections and 256 KiB"
   no_sections        | "an exam needs at least one section"
   no_such_section    | "REDO needs the number of a section that was already sent"
   unfinished         | "the input ended before FINISH"

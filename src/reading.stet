@@ -59,6 +59,8 @@ fn Reader.question(edit self, passage_labels: Set<Text>) -> Question {
   }
 
   @question_count += 1
+
+  // allow(slow-guard): it's one more pass over the question's references.
   Question {
     number: @question_count,
     text,

@@ -51,10 +51,10 @@ test "an exam has at most 500 sections" {
   expect session.send("SECTION a") fails Mistake { problem: :too_large, .. }
 }
 
-test "an exam has at most 1 MiB, even of comments" {
+test "an exam has at most 256 KiB, even of comments" {
   var session = Session()
-  expect session.send("{"#".repeat(1023)}\n".repeat(1024)).is_empty()
-  expect session.send("\n") fails Mistake { line: 1025, problem: :too_large }
+  expect session.send("{"#".repeat(1023)}\n".repeat(256)).is_empty()
+  expect session.send("\n") fails Mistake { line: 257, problem: :too_large }
 }
 
 test "FINISH gives the exam only when all of its sections are in" {

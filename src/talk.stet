@@ -1,6 +1,7 @@
 // Handles one connection, which carries one exam. Connections share nothing.
 import cores
 import net
+import tasks
 import server/listener
 import ./exam { Exam, Letter }
 import ./mistake { Mistake, Problem }
@@ -10,10 +11,15 @@ import ./session { Session }
 
 const max_line_size = 16 << 10
 
+// The costliest exam that fits is all references, and takes about half of this (see test/run.py).
+const max_memory = 48 << 20
+
 pub const options: listener.Options = listener.Options {
   idle_timeout: 10m,  // A teacher may be typing her next section.
   shutdown_timeout: 4s,
   files_per_connection: 0,
+  memory_per_connection: max_memory,
+  limits: tasks.Limits { cpu: :per_slice(10s), memory: max_memory },
 }
 
 pub fn handle_connection(edit connection: listener.Connection) {

@@ -3,8 +3,11 @@
 import os
 import socket
 import subprocess
+from concurrent.futures import ThreadPoolExecutor
 
 PORT = int(os.environ["PORT"])
+MAX_EXAM_SIZE = 256 << 10
+SHORT_QUESTION = "QUESTION 1 q\nANSWER x\nOPTION y\n"
 
 
 def ask(text):
@@ -21,12 +24,45 @@ def check_end_of_input():
     assert ask(text + "FINISH")[-2:] == ["TOTAL 1", "DONE"]
 
 
+def check_largest(question, versions=26, start=""):
+    """Fills an exam with copies of one question, and expects all of them in every version."""
+    head = f"EXAM {versions} 1 Large\nSECTION s\n{start}"
+    tail = "END SECTION\nFINISH\n"
+    count = (MAX_EXAM_SIZE - len(head) - len(tail)) // len(question)
+    reply = ask(head + question * count + tail)
+    assert reply[-1] == "DONE", reply[-1]
+    assert reply.count(f"TOTAL {count}") == versions
+    origins = [line.split()[3] for line in reply if line.startswith("KEY ")]
+    assert len(origins) == count * versions
+    for at in range(0, len(origins), count):
+        assert len(set(origins[at : at + count])) == count
+
+
+def check_largest_shapes():
+    check_largest(SHORT_QUESTION)
+    check_largest(SHORT_QUESTION + "OPTION z\n" * 24)
+    check_largest(SHORT_QUESTION + "OPTION A&B\n" * 24)
+    check_largest(SHORT_QUESTION + "OPTION " + "A,B," * 2048 + "A or B\n")
+    check_largest(SHORT_QUESTION, start="PASSAGE p\n" + "MORE\n" * 50_000)
+
+
+def check_many_teachers():
+    exams = [
+        f"EXAM 4 {seed} Quiz\nSECTION s\n{SHORT_QUESTION * 50}END SECTION\nFINISH\n"
+        for seed in range(100)
+    ]
+    with ThreadPoolExecutor(16) as pool:
+        assert list(pool.map(ask, exams)) == [ask(exam) for exam in exams]
+
+
 server = subprocess.Popen(
     [os.environ["PROGRAM"], "--listen", f"127.0.0.1:{PORT}"], stdout=subprocess.PIPE
 )
 try:
     assert server.stdout.readline().startswith(b"listening on")
     check_end_of_input()
+    check_largest_shapes()
+    check_many_teachers()
     server.terminate()
     assert server.wait(10) == 0
 finally:
