@@ -8,15 +8,30 @@ pub type Item {
   pub readonly order: List<Letter>,  // for each letter on the paper, the teacher's letter
   pub readonly key: Letter,
 }
+  // Each of the teacher's options is there exactly once, and nothing else is.
+  claim @order.size == @question.options.size
+  claim every written in 0..@order.size { @order.count_of(written) == 1 }
+  claim every written in @order { written < @order.size }
+
+  // The key points to the option that she marked correct.
+  claim @key < @order.size and @order[@key] == @question.answer
+
+  // A pinned option is where she wrote it.
+  claim every letter in @question.movable..@order.size { @order[letter] == letter }
 
 // Puts the answer at `key`, and the other options that may move in a random order.
 pub fn Item.new(question: Question, key: Letter, edit rng: random.Rng) -> Item {
   require question.allows_key(key)
+  claim result.question == question and result.key == key
 
-  var order = List.filled_by(question.movable, letter => Letter(letter))
-  rng.shuffle(edit order)
-  for letter in question.movable..question.options.size { order.push(letter) }
+  var order = List.filled_by(question.options.size, letter => Letter(letter))
+  prove every written in 0..order.size { order.count_of(written) == 1 } by {
+    occurs_once(order, written)
+  }
 
+  rng.shuffle(edit order[..question.movable])
+  prove every written in 0..order.size { order.count_of(written) == 1 }
+  prove order.count_of(question.answer) == 1
   order.swap(key, place_of(order, question.answer))
   Item { question, order, key }
 }
@@ -32,12 +47,30 @@ pub fn Item.option(self, letter: Letter) -> Text {
 fn Item.letters_named_by(self, letter: Letter) -> List<Letter> {
   require letter < @order.size
 
+  // A student who looks these letters up finds the options that the teacher named.
+  spec meant = @question.options[@order[letter]]
+  claim every named in result { named < @order.size }
+  claim is_permutation(result.map(named => @order[named]), meant.letters)
+  claim meant.is_list or result.map(named => @order[named]) == meant.letters
+
   wording = @question.options[@order[letter]]
   letters = wording.letters.map(written => place_of(@order, written))
+  prove letters.map(named => @order[named]) == wording.letters
+  proof permutation_map(letters.sorted(), letters, named => @order[named])
   if wording.is_list { letters.sorted() } else { letters }
 }
 
 // Returns the letter on the paper for the option that the teacher wrote at `written`.
 fn place_of(order: [Letter], written: Letter) -> Letter {
+  proved require order.size <= exam.max_options and order.has(written)
+  claim result < order.size and order[result] == written
+
   order.find(written) else panic("every option has a place")
+}
+
+proof fn occurs_once(letters: [Letter], wanted: Letter) {
+  require every at, letter in letters { letter == at }
+  claim letters.count_of(wanted) == if wanted < letters.size { 1 } else { 0 }
+
+  if letters.size > 0 { occurs_once(letters[..letters.size - 1], wanted) }
 }
