@@ -54,11 +54,58 @@ pub data Heading { versions: VersionCount, seed: u64, title: Text }
 
 pub data Exam { heading: Heading, sections: List<Section> }
 
+pub spec fn Section.copies_of(self, question: Question) -> Int {
+  @groups.sum(group => group.questions.count_of(question))
+}
+
+// What it's worth, in hundredths of a point.
+pub spec fn Section.worth(self) -> Int { @groups.sum(group => worth_of(group.questions)) }
+
+pub spec fn worth_of(questions: [Question]) -> Int {
+  questions.sum(question => question.points.units)
+}
+
+// Whether one of its groups is this passage with exactly these questions, in any order.
+pub spec fn Section.has_group(self, passage: List<Text>?, questions: [Question]) -> Bool {
+  any group in @groups {
+    group.passage == passage and is_permutation(questions, group.questions)
+  }
+}
+
 pub fn Section.shuffled(self, edit rng: random.Rng) -> Section {
-  var groups = @groups
-  for edit group in groups { rng.shuffle(edit group.questions) }
+  claim result.title == @title and result.worth() == @worth()
+  claim every question: Question { result.copies_of(question) == @copies_of(question) }
+  claim every group in result.groups { @has_group(group.passage, group.questions) }
+
+  var groups = List<Group>()
+  for at, group in @groups {
+    invariant groups.size == at
+    invariant every done in 0..at {
+      groups[done].passage == @groups[done].passage
+        and is_permutation(groups[done].questions, @groups[done].questions)
+    }
+
+    groups.push(group.shuffled(edit rng))
+  }
+
+  spec in_order = groups
   rng.shuffle(edit groups)
+  proof same_worth(groups, in_order, @groups)
+  prove every question: Question {
+    groups.sum(group => group.questions.count_of(question)) == @copies_of(question)
+  } by {
+    same_copies(groups, in_order, @groups, question)
+  }
+
   Section { title: @title, groups }
+}
+
+fn Group.shuffled(self, edit rng: random.Rng) -> Group {
+  claim result.passage == @passage and is_permutation(result.questions, @questions)
+
+  var questions = @questions
+  rng.shuffle(edit questions)
+  Group { passage: @passage, questions }
 }
 
 pub fn Section.questions(self) -> List<Question> { @groups.flat_map(group => group.questions) }
@@ -72,3 +119,44 @@ pub fn Section.points(self) -> Points {
 pub fn format_points(points: Points) -> Text { points.text().without_trailing_zeros() }
 
 pub fn format_letter(letter: Letter) -> Char { Char(u8('A' + letter)) }
+
+// In these lemmas, `in_order` is `written` with each group's questions shuffled, and `shuffled` is
+// those groups in a new order.
+
+proof fn same_worth(shuffled: [Group], in_order: [Group], written: [Group]) {
+  require is_permutation(shuffled, in_order), in_order.size == written.size
+  require every at in 0..written.size {
+    is_permutation(in_order[at].questions, written[at].questions)
+  }
+
+  claim shuffled.sum(group => worth_of(group.questions))
+    == written.sum(group => worth_of(group.questions))
+
+  permutation_sum(shuffled, in_order, group => worth_of(group.questions))
+  prove every at in 0..written.size {
+    worth_of(in_order[at].questions) == worth_of(written[at].questions)
+  } by {
+    permutation_sum(
+      in_order[at].questions,
+      written[at].questions,
+      question => question.points.units,
+    )
+  }
+}
+
+proof fn same_copies(shuffled: [Group], in_order: [Group], written: [Group], question: Question) {
+  require is_permutation(shuffled, in_order), in_order.size == written.size
+  require every at in 0..written.size {
+    is_permutation(in_order[at].questions, written[at].questions)
+  }
+
+  claim shuffled.sum(group => group.questions.count_of(question))
+    == written.sum(group => group.questions.count_of(question))
+
+  permutation_sum(shuffled, in_order, group => group.questions.count_of(question))
+  prove every at in 0..written.size {
+    in_order[at].questions.count_of(question) == written[at].questions.count_of(question)
+  } by {
+    permutation_count_of(in_order[at].questions, written[at].questions, question)
+  }
+}

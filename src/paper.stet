@@ -1,6 +1,6 @@
 // One version of an exam.
 import random
-import ./exam { Exam, Letter, Points, Section }
+import ./exam { Exam, Letter, Points, Question, Section }
 import ./item { Item }
 import ./spreading { Spreader }
 
@@ -9,10 +9,27 @@ pub data Paper { version: Int, title: Text, parts: List<Part> }
 pub data Part { title: Text, blocks: List<Block> }
 pub data Block { passage: List<Text>?, items: List<Item> }
 
-pub fn Paper.points(self) -> Points { @parts.sum(part => part.points()) }
+spec fn Block.questions(self) -> [Question] { @items.map(item => item.question) }
 
-fn Part.points(self) -> Points {
-  @blocks.sum(block => block.items.sum(item => item.question.points))
+spec fn copies_in(blocks: [Block], question: Question) -> Int {
+  blocks.sum(block => block.questions().count_of(question))
+}
+
+// This is in hundredths of a point.
+spec fn worth_in(blocks: [Block]) -> Int { blocks.sum(block => exam.worth_of(block.questions())) }
+
+// The part has each of the section's questions as often as the section does, and no others. Each
+// block is one of the section's passages with all of its questions, or else a lone question.
+spec fn Part.is_version_of(self, section: Section) -> Bool {
+  @title == section.title
+    and (every question: Question { copies_in(@blocks, question) == section.copies_of(question) })
+    and every block in @blocks { section.has_group(block.passage, block.questions()) }
+}
+
+pub fn Paper.points(self) -> Points {
+  claim result.units == @parts.sum(part => worth_in(part.blocks))
+
+  @parts.sum(part => part.blocks.sum(block => block.items.sum(item => item.question.points)))
 }
 
 pub fn Paper.key(self) -> List<Letter> {
@@ -21,9 +38,18 @@ pub fn Paper.key(self) -> List<Letter> {
 
 // Makes the next version, given the keys of all those before it.
 pub fn deal(source: Exam, earlier_keys: [List<Letter>]) -> Paper {
+  claim result.parts.size == source.sections.size
+  claim every at, section in source.sections { result.parts[at].is_version_of(section) }
+  claim result.points().units == source.sections.sum(section => section.worth())
+
   version = earlier_keys.size + 1
   var spreader = Spreader(earlier_keys), parts = List<Part>()
   for index, section in source.sections {
+    invariant parts.size == index
+    invariant every at in 0..index { parts[at].is_version_of(source.sections[at]) }
+    invariant parts.sum(part => worth_in(part.blocks))
+      == source.sections[..index].sum(done => done.worth())
+
     var rng = generator(source.heading.seed, version, index)
     shuffled = section.shuffled(edit rng)
     keys = spreader.choose(shuffled.questions(), edit rng)
@@ -35,10 +61,28 @@ pub fn deal(source: Exam, earlier_keys: [List<Letter>]) -> Paper {
 
 // `keys` has a letter for each of the section's questions, in order.
 fn lay_out(section: Section, keys: [Letter], edit rng: random.Rng) -> Part {
+  claim result.title == section.title and result.blocks.size == section.groups.size
+  claim every at, group in section.groups {
+    result.blocks[at].passage == group.passage and result.blocks[at].questions() == group.questions
+  }
+
+  claim worth_in(result.blocks) == section.worth()
+  claim every question: Question {
+    copies_in(result.blocks, question) == section.copies_of(question)
+  }
+
   var blocks = List<Block>(), done = 0
-  for group in section.groups {
+  for next, group in section.groups {
+    invariant blocks.size == next
+    invariant every at in 0..next {
+      blocks[at].passage == section.groups[at].passage
+        and blocks[at].questions() == section.groups[at].questions
+    }
+
     var items = List<Item>()
     for index, question in group.questions {
+      invariant items.map(item => item.question) == group.questions[..index]
+
       items.push(Item(question, keys[done + index], edit rng))
     }
 
