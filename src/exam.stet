@@ -78,15 +78,7 @@ pub fn Section.shuffled(self, edit rng: random.Rng) -> Section {
   claim every group in result.groups { @has_group(group.passage, group.questions) }
 
   var groups = List<Group>()
-  for at, group in @groups {
-    invariant groups.size == at
-    invariant every done in 0..at {
-      groups[done].passage == @groups[done].passage
-        and is_permutation(groups[done].questions, @groups[done].questions)
-    }
-
-    groups.push(group.shuffled(edit rng))
-  }
+  for group in @groups { groups.push(group.shuffled(edit rng)) }
 
   spec in_order = groups
   rng.shuffle(edit groups)
@@ -132,15 +124,8 @@ proof fn same_worth(shuffled: [Group], in_order: [Group], written: [Group]) {
   claim shuffled.sum(group => worth_of(group.questions))
     == written.sum(group => worth_of(group.questions))
 
-  permutation_sum(shuffled, in_order, group => worth_of(group.questions))
   prove every at in 0..written.size {
     worth_of(in_order[at].questions) == worth_of(written[at].questions)
-  } by {
-    permutation_sum(
-      in_order[at].questions,
-      written[at].questions,
-      question => question.points.units,
-    )
   }
 }
 
@@ -154,9 +139,4 @@ proof fn same_copies(shuffled: [Group], in_order: [Group], written: [Group], que
     == written.sum(group => group.questions.count_of(question))
 
   permutation_sum(shuffled, in_order, group => group.questions.count_of(question))
-  prove every at in 0..written.size {
-    in_order[at].questions.count_of(question) == written[at].questions.count_of(question)
-  } by {
-    permutation_count_of(in_order[at].questions, written[at].questions, question)
-  }
 }

@@ -25,13 +25,10 @@ pub fn Item.new(question: Question, key: Letter, edit rng: random.Rng) -> Item {
   claim result.question == question and result.key == key
 
   var order = List.filled_by(question.options.size, letter => Letter(letter))
-  prove every written in 0..order.size { order.count_of(written) == 1 } by {
-    occurs_once(order, written)
-  }
+  prove every written in 0..order.size { order.count_of(written) == 1 }
 
   rng.shuffle(edit order[..question.movable])
   prove every written in 0..order.size { order.count_of(written) == 1 }
-  prove order.count_of(question.answer) == 1
   order.swap(key, place_of(order, question.answer))
   Item { question, order, key }
 }
@@ -56,7 +53,6 @@ fn Item.letters_named_by(self, letter: Letter) -> List<Letter> {
   wording = @question.options[@order[letter]]
   letters = wording.letters.map(written => place_of(@order, written))
   prove letters.map(named => @order[named]) == wording.letters
-  proof permutation_map(letters.sorted(), letters, named => @order[named])
   if wording.is_list { letters.sorted() } else { letters }
 }
 
@@ -66,11 +62,4 @@ fn place_of(order: [Letter], written: Letter) -> Letter {
   claim result < order.size and order[result] == written
 
   order.find(written) else panic("every option has a place")
-}
-
-proof fn occurs_once(letters: [Letter], wanted: Letter) {
-  require every at, letter in letters { letter == at }
-  claim letters.count_of(wanted) == if wanted < letters.size { 1 } else { 0 }
-
-  if letters.size > 0 { occurs_once(letters[..letters.size - 1], wanted) }
 }

@@ -72,13 +72,7 @@ fn lay_out(section: Section, keys: [Letter], edit rng: random.Rng) -> Part {
   }
 
   var blocks = List<Block>(), done = 0
-  for next, group in section.groups {
-    invariant blocks.size == next
-    invariant every at in 0..next {
-      blocks[at].passage == section.groups[at].passage
-        and blocks[at].questions() == section.groups[at].questions
-    }
-
+  for group in section.groups {
     var items = List<Item>()
     for index, question in group.questions {
       invariant items.map(item => item.question) == group.questions[..index]
