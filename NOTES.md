@@ -1,7 +1,8 @@
 # Notes
 
 ## Open questions
-- The spec has the teacher mark answers, passages and pinned options, but not references. So how is "both A and C" told from "vitamins A and C"? The server rewrites what is plainly a reference, and refuses a doubtful option until she marks it one way or the other, since a wrong guess would spoil a key.
+- The spec has the teacher mark answers, passages and pinned options, but not references. So how is "both A and C" told from "vitamins A and C"? The server rewrites what is plainly a reference, and refuses a doubtful option until she marks it one way or the other, since a wrong guess would spoil a key. It only knows English, and leaves an unmarked letter in other wording ("larger than B") as she wrote it.
+- What are "passing questions"? They're taken to be questions that pass through the server, so nothing is saved and there are no accounts.
 - Is it always four versions? The spec also says "several", so she chooses the number.
 - May the questions under one passage change places with each other? They do.
 
@@ -13,3 +14,14 @@
 5. An option that I pinned never moves, and no option is lost or repeated.
 6. An option such as "both A and C" names the same options on every version.
 7. The same questions and seed always give me the same papers.
+
+## Other rules
+- Sections stay in the order that she sent them, and question numbers run on through the whole paper.
+- Where questions have the same number of movable options and no pinned answer, each of those letters is the answer equally often, to within one, in each section and on the whole paper. Otherwise a section's other questions make up the difference as far as they can.
+- Versions avoid having the same letter at the same question number, but an even spread comes first. So on a very short exam they may still agree.
+- Asking for more versions leaves the first ones as they were. Changing one section doesn't reorder another's questions, though it may reorder their options.
+- A rewritten letter is a capital. A plain list of letters is put back in alphabetical order, but letters marked with `@` keep theirs.
+- An option that names others is shuffled like any other unless it's pinned. It can't name itself, or a later option that also names others.
+- Only options are rewritten. A question or a passage that says "see question 3" is printed as it is.
+- A refused section reports one mistake at a time. A refused `REDO` leaves its section missing, even if that had been accepted before.
+- Comments and replaced sections count toward the limit on an exam's size.

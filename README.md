@@ -1,3 +1,80 @@
 # Exam Versions and Keys
 
-A TCP server that turns a teacher's multiple-choice questions into several shuffled papers, each with its answer key.
+A TCP server that turns a teacher's multiple-choice questions into several shuffled papers, each with its answer key and point total. It spreads the correct answers across the letters, and rewrites options such as "both A and C" to fit. It saves nothing: the same questions and seed give the same papers again.
+
+    stet build
+    tmp/main --listen 127.0.0.1:7070
+
+Send it an exam with any TCP client. This sends [examples/quiz.txt](examples/quiz.txt) from bash:
+
+    { cat examples/quiz.txt >&3; sed '/^MISSING/q' <&3; } 3<>/dev/tcp/127.0.0.1/7070
+
+There's no sign-in or encryption, so keep it on a network that students can't listen to.
+
+## What you send
+A connection carries one exam, as lines of UTF-8. Blank lines, and lines that begin with `#`, are skipped.
+
+| Line | Meaning |
+|-|-|
+| `EXAM versions seed title` | Comes first. It asks for 1 to 26 versions, and the seed is a whole number below 2^64. |
+| `SECTION title` … `END SECTION` | A section. Its questions are shuffled within it. |
+| `QUESTION points text` | A question, worth 0 to 1000 points, to two decimal places. |
+| `OPTION text`, `ANSWER text` | Its 2 to 26 options, which count as A, B, C and so on. Exactly one is the `ANSWER`. |
+| `LAST OPTION text`, `LAST ANSWER text` | A pinned option. Write these after the others. Pin them all to keep "True, False" in order. |
+| `LITERAL OPTION text`, `LITERAL ANSWER text` | An option to print as it's written. It can be `LAST` too. |
+| `PASSAGE text` … `END PASSAGE` | A passage and the questions that share it. The next passage or the section's end closes it too. |
+| `MORE text` | Another line of the passage or question just above. |
+| `REDO number title` … `END SECTION` | Replaces a section that you've already sent. |
+| `FINISH` | Asks for the papers. |
+
+A line may have 16 KiB, and an exam 500 sections and 256 KiB.
+
+### Options that name other options
+- An option that only names others is rewritten for you, as are "both A and C", "neither (a) nor (b)" and "B but not D".
+- In any other wording, put `@` before each such letter, as in `@A, but only in winter`.
+- Other letters are left alone, as in "Vitamin C".
+- A doubtful option is refused until you add `@` or `LITERAL`. "Vitamins A and C" is one, and so is "both A and B" in a question about points A and B.
+- "All of the above" and the like are refused unless they're `LAST` or `LITERAL`.
+
+## What comes back
+| Reply | When |
+|-|-|
+| `OK exam versions 4` | After `EXAM`. |
+| `OK section 1 questions 3 points 4.5` | After `END SECTION`. |
+| `REFUSED section 1 code line 9: advice` | In its place, if the section has a mistake. Send it again with `REDO`. |
+| `MISSING section 1: advice` | After `FINISH`, while a refused section hasn't been replaced. |
+| `ERR code line 9: advice` | After a mistake outside a section, a command out of order or too much input. The connection closes. |
+| `BYE reason` | If the server is busy or stopping, or you've been silent for ten minutes. |
+
+Otherwise `FINISH` gets each version, then `DONE`, and the connection closes. Without `DONE`, the reply was cut short. Here is part of the example's second version:
+
+    VERSION 2 Life science quiz
+    SECTION 1 Animals
+    QUESTION 1 2 Which of these is a mammal?
+    OPTION A Shark
+    OPTION B Whale
+    OPTION C Both B and D
+    OPTION D Bat
+    OPTION E None of the above
+    PASSAGE 2-3 A honeybee that finds flowers dances when she gets home.
+    …
+    KEY 1 C 1.1
+    KEY 2 B 1.3
+    KEY 3 A 1.2
+    KEY 4 D 2.1
+    TOTAL 5.5
+
+`QUESTION` has its number and its points, and `PASSAGE` the numbers of its questions. `KEY 2 B 1.3` says that question 2's answer is B, and that you wrote it as section 1's third question.
+
+## What's proved
+These hold for every paper that's made from the sections as they were read, whatever the seed (src/paper.stet and src/item.stet):
+- Each question is there exactly once, in its own section, and the total is the exam's.
+- Each passage is grouped with all of its questions and no others.
+- Each of a question's options is there exactly once, and a pinned one hasn't moved.
+- The key points to the option that was marked correct.
+- The new letters for a reference lead to the options that its old letters did.
+
+The rest is only tested. That includes reading the teacher's lines, telling which letters are references, spreading the answers, getting the same papers from the same seed, and printing a paper as text. src/audit.tests checks all the rules above on the server's printed replies to generated exams. That the letter chosen for an answer is one that it may move to is checked on every call.
+
+## The code
+In src/, **talk** handles a connection, **protocol** parses a line, and **session** collects the sections. **reading** and **references** turn a section's lines into the types of **exam**, and **mistake** lists what they may refuse. **paper** makes a version, with **spreading** to choose each answer's letter and **item** to order the options. **printing** writes it out.
