@@ -133,7 +133,7 @@ fn is_paired(first: Token, following: [Token], option_count: Size) -> Bool {
 fn tokenize(text: Str) -> List<Token> {
   var found = List<Token>(), rest = text
   while rest.chars.first() is some(first) {
-    (word, _) = unicode.split_prefix_where(rest, c => unicode.is_letter(c) or unicode.is_digit(c))
+    (word, _) = unicode.split_prefix_where(rest, is_in_word)
     piece = rest[..max(word.size, first.utf8_size())]
     if not first.is_space() and first is not '(' | ')' {
       found.push(Token { at: text.size - rest.size, text: piece, role: role_of(piece) })
@@ -145,6 +145,8 @@ fn tokenize(text: Str) -> List<Token> {
   found
 }
 
+fn is_in_word(c: Char) -> Bool { unicode.is_letter(c) or unicode.is_digit(c) }
+
 fn role_of(piece: Str) -> Role {
   lower = piece.lower_ascii()
   if lower.bytes is [byte] and byte.is_letter() { :letter(byte - 'a') } else { role_of_word(lower) }
@@ -154,7 +156,11 @@ fn Token.is_letter(self) -> Bool { @role is :letter(_) }
 
 fn Token.is_capital(self) -> Bool { @text.bytes is ['A'..='Z'] }
 
-fn Token.is_marked_in(self, text: Str) -> Bool { @is_letter() and text[..@at].ends_with("@") }
+// An @ that's joined to the word before it, as in "a@b.com", isn't a mark.
+fn Token.is_marked_in(self, text: Str) -> Bool {
+  before = text[..@at].strip_suffix("@") else return false
+  @is_letter() and unicode.split_suffix_where(before, is_in_word).1.is_empty()
+}
 
 fn Token.names_one_of(self, option_count: Size) -> Bool {
   @role is :letter(letter) and letter < option_count

@@ -74,3 +74,8 @@ test "reading changes nothing but letters and their marks" (start: Text, end: Te
     expect printed.replace("@", "").lower_ascii() == written.replace("@", "").lower_ascii()
   }
 }
+
+test "an @ in an address or a formula isn't a mark" {
+  text = each("a@b.com", "A@B")
+  expect found_in(text) == text
+}
