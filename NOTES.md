@@ -13,7 +13,7 @@
 4. Questions that share a passage stay together, right after it.
 5. An option that I pinned never moves, and no option is lost or repeated.
 6. An option such as "both A and C" names the same options on every version.
-7. The same questions and seed always give me the same papers.
+7. The same questions and seed always give me the same papers, in later releases too, since that's how I get a lost key back.
 
 ## Other rules
 - Sections stay in the order that she sent them, and question numbers run on through the whole paper.

@@ -1,4 +1,6 @@
 // These tests run the real main on a simulated network and clock.
+import codec
+import sha256 { sha256 }
 import tasks
 import server/scenarios { checkpoint, send_sigterm, wait, write_bytes }
 import ./audit { QuestionPlan }
@@ -127,5 +129,46 @@ test "any exam's papers keep the rules, and come out the same a second time" (
     reply = send_last("a", sample.text)
     sample.check(reply)
     expect send_last("b", sample.text) == reply
+  })
+}
+
+// Nothing is saved, so a teacher gets a lost key back by sending the same exam and seed again,
+// perhaps to a later release. If one of the next three tests fails, the key that she gets would no
+// longer fit the papers that she handed out. So mend the code, and not the expected reply.
+
+const example: [u8] = embed "../examples/quiz.txt"
+const example_reply: [u8] = embed "../test/golden/quiz-reply.txt"
+const mixed_exam: [u8] = embed "../test/golden/mixed.txt"
+
+fn digest(reply: Str) -> Text { codec.hex(sha256(reply)) }
+
+test "the example's four versions never change" with scenarios {
+  with_server(() => {
+    expect send_last("a", example.utf8_lossy()).lines() == example_reply.utf8_lossy().lines()
+  })
+}
+
+test "26 versions with passages, pins, references and a REDO never change" with scenarios {
+  with_server(() => {
+    expect digest(send_last("a", mixed_exam.utf8_lossy()))
+      == "9f2aed9b519b996f0cd7e97311aa9a275deaf34e751f67fc2952b619d5a0f331"
+  })
+}
+
+test "long sections, with from 2 to 26 options in a question, never change" with scenarios {
+  var text = "EXAM 5 0 Long\n"
+  for questions in [300, 1, 40] {
+    text.add("SECTION s\n")
+    for question in 0..questions {
+      text.add("QUESTION 1 q{question}\nANSWER right\n")
+      for option in 0..=question % 25 { text.add("OPTION wrong{option}\n") }
+    }
+
+    text.add("END SECTION\n")
+  }
+
+  with_server(() => {
+    expect digest(send_last("a", text + "FINISH\n"))
+      == "69ec79e5a651c5a02438141af19820b4c04ae98d92eb9a5fac3aafcc4397bc18"
   })
 }
