@@ -3,7 +3,7 @@ import codec
 import sha256 { sha256 }
 import tasks
 import server/scenarios { checkpoint, send_sigterm, wait, write_bytes }
-import ./audit { QuestionPlan }
+import ./audit { ExamPlan }
 
 fn with_server(scenario: fn()) {
   scenarios.run(main, settings: ["--listen", "127.0.0.1:8090"], scenario)
@@ -119,12 +119,9 @@ test "teachers who send at the same time get what each would get alone" with sce
   })
 }
 
-test "any exam's papers keep the rules, and come out the same a second time" (
-  first: QuestionPlan,
-  rest: List<QuestionPlan>,
-  seed: u64,
-) with scenarios {
-  sample = audit.write([first] + rest, seed)
+test "any exam's papers keep the rules, and come out the same a second time" (plan: ExamPlan)
+    with scenarios {
+  sample = audit.write(plan)
   with_server(() => {
     reply = send_last("a", sample.text)
     sample.check(reply)
