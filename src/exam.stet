@@ -140,3 +140,16 @@ proof fn same_copies(shuffled: [Group], in_order: [Group], written: [Group], que
 
   permutation_sum(shuffled, in_order, group => group.questions.count_of(question))
 }
+
+// A group's questions come in the section's list right after those of the groups before it.
+pub proof fn Section.questions_of_group(self, at: Size) {
+  require at < @groups.size
+
+  spec before = @groups[..at].flat_map(group => group.questions)
+  spec all = @groups.flat_map(group => group.questions)
+  claim before.size + @groups[at].questions.size <= all.size
+  claim every index, question in @groups[at].questions { all[before.size + index] == question }
+
+  flat_map_join(@groups[..at + 1], @groups[at + 1..], group => group.questions)
+  flat_map_join(@groups[..at], [@groups[at]], group => group.questions)
+}

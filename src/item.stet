@@ -22,6 +22,7 @@ pub type Item {
 // Puts the answer at `key`, and the other options that may move in a random order.
 pub fn Item.new(question: Question, key: Letter, edit rng: random.Rng) -> Item {
   require question.allows_key(key)
+  proved require question.allows_key(key)
   claim result.question == question and result.key == key
 
   var order = List.filled_by(question.options.size, letter => Letter(letter))

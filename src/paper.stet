@@ -61,6 +61,8 @@ pub fn deal(source: Exam, earlier_keys: [List<Letter>]) -> Paper {
 
 // `keys` has a letter for each of the section's questions, in order.
 fn lay_out(section: Section, keys: [Letter], edit rng: random.Rng) -> Part {
+  proved require keys.size == section.questions().size
+  proved require every at, question in section.questions() { question.allows_key(keys[at]) }
   claim result.title == section.title and result.blocks.size == section.groups.size
   claim every at, group in section.groups {
     result.blocks[at].passage == group.passage and result.blocks[at].questions() == group.questions
@@ -72,7 +74,10 @@ fn lay_out(section: Section, keys: [Letter], edit rng: random.Rng) -> Part {
   }
 
   var blocks = List<Block>(), done = 0
-  for group in section.groups {
+  for at, group in section.groups {
+    invariant done == section.groups[..at].flat_map(each => each.questions).size
+
+    proof section.questions_of_group(at)
     var items = List<Item>()
     for index, question in group.questions {
       invariant items.map(item => item.question) == group.questions[..index]

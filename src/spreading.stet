@@ -16,6 +16,9 @@ pub fn Spreader.new(earlier_keys: [List<Letter>]) -> Spreader { Spreader { earli
 // the section has used least. A tie goes to the one that the paper has used least, then to the one
 // that fewest earlier versions have at that question number, and then to chance.
 pub fn Spreader.choose(edit self, questions: [Question], edit rng: random.Rng) -> List<Letter> {
+  claim result.size == questions.size
+  claim every at, question in questions { question.allows_key(result[at]) }
+
   questions_before = @on_paper.sum()
   var keys = questions.map(question => question.answer)
   var in_section = [0; exam.max_options]
