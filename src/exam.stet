@@ -54,6 +54,10 @@ pub data Heading { versions: VersionCount, seed: u64, title: Text }
 
 pub data Exam { heading: Heading, sections: List<Section> }
 
+// These count questions.
+pub spec fn Exam.size(self) -> Int { @sections.sum(section => section.size()) }
+pub spec fn Section.size(self) -> Int { @groups.sum(group => group.questions.size) }
+
 pub spec fn Section.copies_of(self, question: Question) -> Int {
   @groups.sum(group => group.questions.count_of(question))
 }
@@ -73,7 +77,7 @@ pub spec fn Section.has_group(self, passage: List<Text>?, questions: [Question])
 }
 
 pub fn Section.shuffled(self, edit rng: random.Rng) -> Section {
-  claim result.title == @title and result.worth() == @worth()
+  claim result.title == @title and result.worth() == @worth() and result.size() == @size()
   claim every question: Question { result.copies_of(question) == @copies_of(question) }
   claim every group in result.groups { @has_group(group.passage, group.questions) }
 
@@ -100,7 +104,11 @@ fn Group.shuffled(self, edit rng: random.Rng) -> Group {
   Group { passage: @passage, questions }
 }
 
-pub fn Section.questions(self) -> List<Question> { @groups.flat_map(group => group.questions) }
+pub fn Section.questions(self) -> List<Question> {
+  claim result.size == @size()
+
+  @groups.flat_map(group => group.questions)
+}
 
 pub fn Section.question_count(self) -> Int { @groups.sum(group => group.questions.size) }
 

@@ -1,5 +1,7 @@
 // A question as it stands on one paper. Only this module can make one, so the key and the order of
 // the options can't come apart.
+must only panic explicitly
+
 import random
 import ./exam { Letter, Question }
 
@@ -62,5 +64,5 @@ fn place_of(order: [Letter], written: Letter) -> Letter {
   proved require order.size <= exam.max_options and order.has(written)
   claim result < order.size and order[result] == written
 
-  order.find(written) else panic("every option has a place")
+  order.find(written) else never
 }

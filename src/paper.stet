@@ -15,6 +15,8 @@ spec fn copies_in(blocks: [Block], question: Question) -> Int {
   blocks.sum(block => block.questions().count_of(question))
 }
 
+spec fn items_in(blocks: [Block]) -> Int { blocks.sum(block => block.items.size) }
+
 // This is in hundredths of a point.
 spec fn worth_in(blocks: [Block]) -> Int { blocks.sum(block => exam.worth_of(block.questions())) }
 
@@ -33,11 +35,15 @@ pub fn Paper.points(self) -> Points {
 }
 
 pub fn Paper.key(self) -> List<Letter> {
+  claim result.size == @parts.sum(part => items_in(part.blocks))
+
   @parts.flat_map(part => part.blocks.flat_map(block => block.items.map(item => item.key)))
 }
 
 // Makes the next version, given the keys of all those before it.
 pub fn deal(source: Exam, earlier_keys: [List<Letter>]) -> Paper {
+  proved require every key in earlier_keys { key.size == source.size() }
+  claim result.key().size == source.size()
   claim result.parts.size == source.sections.size
   claim every at, section in source.sections { result.parts[at].is_version_of(section) }
   claim result.points().units == source.sections.sum(section => section.worth())
@@ -46,6 +52,9 @@ pub fn deal(source: Exam, earlier_keys: [List<Letter>]) -> Paper {
   var spreader = Spreader(earlier_keys), parts = List<Part>()
   for index, section in source.sections {
     invariant parts.size == index
+    invariant spreader.earlier_keys == earlier_keys
+    invariant parts.sum(part => items_in(part.blocks)) == spreader.chosen()
+    invariant spreader.chosen() == source.sections[..index].sum(done => done.size())
     invariant every at in 0..index { parts[at].is_version_of(source.sections[at]) }
     invariant parts.sum(part => worth_in(part.blocks))
       == source.sections[..index].sum(done => done.worth())
@@ -68,7 +77,7 @@ fn lay_out(section: Section, keys: [Letter], edit rng: random.Rng) -> Part {
     result.blocks[at].passage == group.passage and result.blocks[at].questions() == group.questions
   }
 
-  claim worth_in(result.blocks) == section.worth()
+  claim worth_in(result.blocks) == section.worth() and items_in(result.blocks) == section.size()
   claim every question: Question {
     copies_in(result.blocks, question) == section.copies_of(question)
   }

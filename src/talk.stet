@@ -1,4 +1,6 @@
 // Handles one connection, which carries one exam. Connections share nothing.
+must only panic explicitly
+
 import cores
 import net
 import tasks
@@ -57,16 +59,24 @@ fn read_line(edit connection: listener.Connection) -> List<u8> {
 fn send_papers(edit connection: listener.Connection, source: Exam) {
   var keys = List<List<Letter>>()
   while keys.size < source.heading.versions {
-    (text, key) = cores.compute(() => {
-      dealt = paper.deal(source, keys)
-      (printing.print(dealt), dealt.key())
-    }) else fail listener.EndReason.aborted
+    invariant every earlier in keys { earlier.size == source.size() }
 
+    (text, key) = next_version(source, keys) else fail listener.EndReason.aborted
     connection.send(text)
     keys.push(key)
   }
 
   connection.send("DONE\n")
+}
+
+// Returns the version's text and its key, or none if the connection's task is canceled.
+fn next_version(source: Exam, earlier_keys: [List<Letter>]) -> (Text, List<Letter>)? {
+  proved require every key in earlier_keys { key.size == source.size() }
+
+  cores.compute(() => {
+    dealt = paper.deal(source, earlier_keys)
+    (printing.print(dealt), dealt.key())
+  })
 }
 
 // The listener calls this whenever a connection ends, unless handle_connection returned normally.
