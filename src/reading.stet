@@ -44,6 +44,13 @@ fn Reader.group(edit self) -> Group {
 
 fn Reader.question(edit self, passage_labels: Set<Text>) -> Question {
   require not @rest.is_empty()
+  claim if succeeds { question_size(result) <= old @rest.size }
+  claim if succeeds { @rest == (old @rest)[question_size(result)..] }
+  claim if succeeds {
+    is_question_from(result, (old @rest)[..question_size(result)])
+  }
+
+  claim if succeeds { result.number == @question_count == old @question_count + 1 }
 
   line = @rest[0].number
   :question(points, first) = @rest[0].content else fail Mistake { line, problem: :stray_line }
@@ -73,8 +80,16 @@ fn Reader.question(edit self, passage_labels: Set<Text>) -> Question {
 
 // Returns `first` and the text of the MORE lines that follow it.
 fn Reader.continued(edit self, first: Str) -> List<Text> {
+  claim 1 <= result.size <= old @rest.size + 1 and @rest == (old @rest)[result.size - 1..]
+  claim result[0] == first
+  claim every at in 1..result.size { (old @rest)[at - 1].content == :more(result[at]) }
+
   var text: List<Text> = [first]
   while @rest is [Line { content: :more(more), .. }, ..] {
+    invariant 1 <= text.size <= old @rest.size + 1 and @rest == (old @rest)[text.size - 1..]
+    invariant text[0] == first
+    invariant every at in 1..text.size { (old @rest)[at - 1].content == :more(text[at]) }
+
     text.push(more)
     @rest = @rest[1..]
   }
@@ -83,8 +98,22 @@ fn Reader.continued(edit self, first: Str) -> List<Text> {
 }
 
 fn Reader.options(edit self) -> List<OptionLine> {
+  claim if succeeds {
+    result.size <= old @rest.size and @rest == (old @rest)[result.size..]
+  }
+
+  claim if succeeds {
+    every at, written in result { (old @rest)[at].content == :option(written.option) }
+  }
+
+  claim if succeeds { has_pinned_last(result) }
+
   var options = List<OptionLine>()
   while @rest is [Line { content: :option(option), number }, ..] {
+    invariant options.size <= old @rest.size and @rest == (old @rest)[options.size..]
+    invariant every at, written in options { (old @rest)[at].content == :option(written.option) }
+    invariant has_pinned_last(options)
+
     if options.last() is some(previous) and previous.option.is_last and not option.is_last {
       fail Mistake { line: number, problem: :not_last }
     }
@@ -104,6 +133,11 @@ fn labels_of(lines: [Text]) -> Set<Text> {
 
 // `labels` has the letters that the question's text and passage use for things of their own.
 fn read_wordings(options: [OptionLine], take labels: Set<Text>) -> List<Wording> {
+  claim if succeeds {
+    result.size == options.size
+      and every at, wording in result { is_wording_from(wording, options[at].option) }
+  }
+
   for OptionLine { option, .. } in options {
     if option.is_literal or not references.looks_like_reference(option.text) {
       labels.extend(references.labels_in(option.text))
@@ -132,7 +166,42 @@ fn read_wordings(options: [OptionLine], take labels: Set<Text>) -> List<Wording>
 }
 
 fn read_wording(option: WrittenOption, option_count: Size, labels: Set<Text>) -> Wording {
+  claim if succeeds { is_wording_from(result, option) }
+
   if option.is_literal { return Wording { texts: [option.text] } }
   if not option.is_last and references.depends_on_place(option.text) { fail Problem.unpinned_above }
   references.read(option.text, option_count, labels)
+}
+
+// What follows says what it means to have read some lines rightly, and never runs.
+
+// The lines are exactly this question: its points and text, and then each of its options in order.
+// Its answer is the one option marked ANSWER, and it pins the options marked LAST and no others.
+spec fn is_question_from(question: Question, lines: [Line]) -> Bool {
+  lines.size == question_size(question)
+    and question.text.size > 0
+    and lines[0].content == :question(question.points, question.text[0])
+    and (every at in 1..question.text.size { lines[at].content == :more(question.text[at]) })
+    and every letter, wording in question.options {
+      lines[question.text.size + letter].content is :option(written)
+        and written.is_answer == (letter == question.answer)
+        and written.is_last == (letter >= question.movable)
+        and is_wording_from(wording, written)
+    }
+}
+
+// A LITERAL option names no others, and one that names none keeps its text.
+spec fn is_wording_from(wording: Wording, written: WrittenOption) -> Bool {
+  if wording.letters.is_empty() { wording.texts[0] == written.text } else { not written.is_literal }
+}
+
+// This counts lines.
+spec fn question_size(question: Question) -> Int { question.text.size + question.options.size }
+
+spec fn has_pinned_last(options: [OptionLine]) -> Bool {
+  every later in 0..options.size {
+    every earlier in 0..later {
+      options[later].option.is_last or not options[earlier].option.is_last
+    }
+  }
 }

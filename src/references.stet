@@ -29,6 +29,8 @@ table role_of_word(word: Str) -> Role {
 // an option has references only if it says nothing else, as in "both A and C". `labels` has the
 // letters that the question uses for other things.
 pub fn read(text: Str, option_count: Size, labels: Set<Text> = Set()) -> Wording fails Problem {
+  claim if succeeds and result.letters.is_empty() { result.texts[0] == text }
+
   tokens = tokenize(text)
   marked = tokens.filter(token => token.is_marked_in(text))
   if not marked.is_empty() { return cut_at(text, marked) }
@@ -64,6 +66,8 @@ pub fn depends_on_place(text: Str) -> Bool {
 
 // Cuts the text at each of these tokens that's a letter.
 fn cut_at(text: Str, cuts: [Token]) -> Wording {
+  claim if result.letters.is_empty() { result.texts[0] == text }
+
   var texts = List<Text>(), letters = List<Letter>(), done = 0
   for token in cuts {
     :letter(letter) = token.role else continue
