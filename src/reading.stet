@@ -12,16 +12,54 @@ type Reader { rest: [Line], question_count: Size = 0 }
 
 // `line` is the number of the line that began the section.
 pub fn read_section(title: Str, line: Int, lines: [Line]) -> Section fails Mistake {
+  claim if succeeds {
+    result.title == title and are_groups_from(result.groups, lines)
+  }
+
+  // The questions are numbered as she wrote them, so no two are equal, even if their words are.
+  claim if succeeds {
+    is_numbered(result.groups.flat_map(group => group.questions), 0)
+  }
+
+  claim if succeeds {
+    every question: Question { result.copies_of(question) <= 1 }
+  }
+
   if lines.is_empty() { fail Mistake { line, problem: :no_questions } }
 
   var reader = Reader { rest: lines }, groups = List<Group>()
-  while not reader.rest.is_empty() { groups.push(reader.group()) }
+  while not reader.rest.is_empty() {
+    spec done = lines.size - reader.rest.size
+    spec questions = groups.flat_map(group => group.questions)
+
+    invariant 0 <= done and reader.rest == lines[done..]
+    invariant are_groups_from(groups, lines[..done])
+    invariant not is_passage_open(groups, lines[..done]) or ends_a_passage(reader.rest)
+    invariant is_numbered(questions, 0) and reader.question_count == questions.size
+    invariant every question: Question {
+      groups.sum(group => group.questions.count_of(question))
+        <= if question.number <= reader.question_count { 1 } else { 0 }
+    }
+
+    groups.push(reader.group())
+  }
+
   Section { title, groups }
 }
 
 // A passage takes the questions up to END PASSAGE, the next passage or the end of the section.
 fn Reader.group(edit self) -> Group {
   require not @rest.is_empty()
+  claim if succeeds {
+    @rest.size < old @rest.size and @rest == (old @rest)[old @rest.size - @rest.size..]
+  }
+
+  claim if succeeds { is_group_from(result, taken(old @rest, @rest)) }
+  claim if succeeds and is_passage_open([result], taken(old @rest, @rest)) { ends_a_passage(@rest) }
+  claim if succeeds { is_numbered(result.questions, old @question_count) }
+  claim if succeeds {
+    @question_count == old @question_count + result.questions.size
+  }
 
   line = @rest[0].number
   if @rest[0].content is :end_passage { fail Mistake { line, problem: :no_passage } }
@@ -31,8 +69,16 @@ fn Reader.group(edit self) -> Group {
   passage = @continued(first)
   labels = labels_of(passage)
 
+  spec below = @rest
   var questions = List<Question>()
   while @rest is [Line { content: :question(_, _) | :option(_) | :more(_), .. }, ..] {
+    spec done = questions.sum(question => question_size(question))
+
+    invariant 0 <= done <= below.size and @rest == below[done..]
+    invariant are_questions_from(questions, below[..done])
+    invariant is_numbered(questions, old @question_count)
+    invariant @question_count == old @question_count + questions.size
+
     questions.push(@question(labels))
   }
 
@@ -175,6 +221,37 @@ fn read_wording(option: WrittenOption, option_count: Size, labels: Set<Text>) ->
 
 // What follows says what it means to have read some lines rightly, and never runs.
 
+// The lines are exactly these groups, in order. A question stands alone only if no passage is open.
+spec fn are_groups_from(groups: [Group], lines: [Line]) -> Bool {
+  last = groups.last() else return lines.is_empty()
+  earlier = groups[..groups.size - 1]
+  start = lines.size - group_size(last) - if has_end_passage(lines) { 1 } else { 0 }
+  0 <= start <= lines.size
+    and is_group_from(last, lines[start..])
+    and (last.passage is not none or not is_passage_open(earlier, lines[..start]))
+    and are_groups_from(earlier, lines[..start])
+}
+
+// The lines are one question, or else a passage, its questions and perhaps an END PASSAGE.
+spec fn is_group_from(group: Group, lines: [Line]) -> Bool {
+  passage = group.passage
+    else return group.questions.size == 1 and is_question_from(group.questions[0], lines)
+  end = group_size(group)
+  lines.size == end + (if has_end_passage(lines) { 1 } else { 0 })
+    and 0 < passage.size < end
+    and lines[0].content == :passage(passage[0])
+    and (every at in 1..passage.size { lines[at].content == :more(passage[at]) })
+    and are_questions_from(group.questions, lines[passage.size..end])
+}
+
+spec fn are_questions_from(questions: [Question], lines: [Line]) -> Bool {
+  last = questions.last() else return lines.is_empty()
+  start = lines.size - question_size(last)
+  start >= 0
+    and is_question_from(last, lines[start..])
+    and are_questions_from(questions[..questions.size - 1], lines[..start])
+}
+
 // The lines are exactly this question: its points and text, and then each of its options in order.
 // Its answer is the one option marked ANSWER, and it pins the options marked LAST and no others.
 spec fn is_question_from(question: Question, lines: [Line]) -> Bool {
@@ -195,7 +272,26 @@ spec fn is_wording_from(wording: Wording, written: WrittenOption) -> Bool {
   if wording.letters.is_empty() { wording.texts[0] == written.text } else { not written.is_literal }
 }
 
-// This counts lines.
+spec fn is_passage_open(groups: [Group], lines: [Line]) -> Bool {
+  groups.last() is some(last) and last.passage is not none and not has_end_passage(lines)
+}
+
+spec fn has_end_passage(lines: [Line]) -> Bool {
+  lines.last() is some(Line { content: :end_passage, .. })
+}
+
+// Whether a passage ends before these lines, without an END PASSAGE.
+spec fn ends_a_passage(rest: [Line]) -> Bool { rest.is_empty() or rest[0].content is :passage(_) }
+
+spec fn is_numbered(questions: [Question], after: Int) -> Bool {
+  every at, question in questions { question.number == after + at + 1 }
+}
+
+// These count lines, apart from END PASSAGE.
+spec fn group_size(group: Group) -> Int {
+  (group.passage?.size else 0) + group.questions.sum(question => question_size(question))
+}
+
 spec fn question_size(question: Question) -> Int { question.text.size + question.options.size }
 
 spec fn has_pinned_last(options: [OptionLine]) -> Bool {
@@ -205,3 +301,6 @@ spec fn has_pinned_last(options: [OptionLine]) -> Bool {
     }
   }
 }
+
+// The lines that come before `rest`.
+spec fn taken(lines: [Line], rest: [Line]) -> [Line] { lines[..max(lines.size - rest.size, 0)] }
