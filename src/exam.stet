@@ -21,10 +21,27 @@ pub data Wording {
 
 pub fn Wording.with_letters(self, letters: [Letter]) -> Text {
   require letters.size == @letters.size
+  claim result.bytes == woven(@texts, letters)
 
   var text = @texts[0]
-  for index, letter in letters { text.add("{format_letter(letter)}{@texts[index + 1]}") }
+  for index, letter in letters {
+    invariant text.bytes == woven(@texts[..index + 1], letters[..index])
+
+    text.add("{format_letter(letter)}{@texts[index + 1]}")
+  }
+
   text
+}
+
+// The texts, with the next letter between each two.
+pub spec fn woven(texts: [Text], letters: [Letter]) -> [u8] {
+  last = texts.last() else return []
+  letter = letters.last() else return last.bytes
+  woven(texts[..texts.size - 1], letters[..letters.size - 1]) + capital(letter) + last.bytes
+}
+
+pub spec fn capital(letter: Int) -> [u8] {
+  if 0 <= letter < 26 { ["ABCDEFGHIJKLMNOPQRSTUVWXYZ".bytes[letter]] } else { [] }
 }
 
 pub data Question {
@@ -118,7 +135,11 @@ pub fn Section.points(self) -> Points {
 
 pub fn format_points(points: Points) -> Text { points.text().without_trailing_zeros() }
 
-pub fn format_letter(letter: Letter) -> Char { Char(u8('A' + letter)) }
+pub fn format_letter(letter: Letter) -> Char {
+  claim "{result}".bytes == capital(letter)
+
+  Char(u8('A' + letter))
+}
 
 // In these lemmas, `in_order` is `written` with each group's questions shuffled, and `shuffled` is
 // those groups in a new order.

@@ -3,7 +3,7 @@
 must only panic explicitly
 
 import random
-import ./exam { Letter, Question }
+import ./exam { Letter, Question, Wording }
 
 pub type Item {
   pub readonly question: Question,
@@ -36,9 +36,24 @@ pub fn Item.new(question: Question, key: Letter, edit rng: random.Rng) -> Item {
   Item { question, order, key }
 }
 
+// What should be printed at this letter: the words of the option that stands there, with this
+// paper's letters for the options that it names.
+pub spec fn Item.option_text(self, letter: Int) -> [u8] {
+  if not (0 <= letter < @order.size) { return [] }
+  wording = @question.options[@order[letter]]
+  exam.woven(wording.texts, @letters_for(wording))
+}
+
+spec fn Item.letters_for(self, wording: Wording) -> [Letter] {
+  letters =
+    wording.letters.map(written => Letter(@order.find_where(each => each == written) else 0))
+  if wording.is_list { letters.sorted() } else { letters }
+}
+
 // Returns the option that's printed at this letter.
 pub fn Item.option(self, letter: Letter) -> Text {
   require letter < @order.size
+  claim result.bytes == @option_text(letter)
 
   @question.options[@order[letter]].with_letters(@letters_named_by(letter))
 }
@@ -52,6 +67,7 @@ fn Item.letters_named_by(self, letter: Letter) -> List<Letter> {
   claim every named in result { named < @order.size }
   claim is_permutation(result.map(named => @order[named]), meant.letters)
   claim meant.is_list or result.map(named => @order[named]) == meant.letters
+  claim result == @letters_for(meant)
 
   wording = @question.options[@order[letter]]
   letters = wording.letters.map(written => place_of(@order, written))
