@@ -15,7 +15,7 @@ spec fn copies_in(blocks: [Block], question: Question) -> Int {
   blocks.sum(block => block.questions().count_of(question))
 }
 
-spec fn items_in(blocks: [Block]) -> Int { blocks.sum(block => block.items.size) }
+pub spec fn items_in(blocks: [Block]) -> Int { blocks.sum(block => block.items.size) }
 
 // This is in hundredths of a point.
 spec fn worth_in(blocks: [Block]) -> Int { blocks.sum(block => exam.worth_of(block.questions())) }

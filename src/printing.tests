@@ -14,3 +14,11 @@ test "a passage is printed once, right before its questions, with their numbers"
     "QUESTION 1 1 alone|PASSAGE 2-3 Once|MORE upon|QUESTION 2 1 shared|QUESTION 3 1 shared",
   ]
 }
+
+test "every number of points that a question can have is printed exactly" {
+  for hundredths in 0..=100_000 {
+    (whole, tenths, rest) = (hundredths / 100, hundredths / 10 % 10, hundredths % 10)
+    fraction = if rest > 0 { ".{tenths}{rest}" } else if tenths > 0 { ".{tenths}" } else { "" }
+    expect format_points(exam.Points.units(hundredths)) == "{whole}{fraction}"
+  }
+}
