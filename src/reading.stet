@@ -222,7 +222,7 @@ fn read_wording(option: WrittenOption, option_count: Size, labels: Set<Text>) ->
 // What follows says what it means to have read some lines rightly, and never runs.
 
 // The lines are exactly these groups, in order. A question stands alone only if no passage is open.
-spec fn are_groups_from(groups: [Group], lines: [Line]) -> Bool {
+pub spec fn are_groups_from(groups: [Group], lines: [Line]) -> Bool {
   last = groups.last() else return lines.is_empty()
   earlier = groups[..groups.size - 1]
   start = lines.size - group_size(last) - if has_end_passage(lines) { 1 } else { 0 }

@@ -15,6 +15,9 @@ pub type Session {
   sections: List<Section?> = [],  // A section that's open or was refused holds its place with none.
   open: OpenSection? = none,
 }
+  claim if @open is some(open) {
+    open.index < @sections.size and @sections[open.index] is none
+  }
 
 type OpenSection {
   index: Size,
@@ -29,6 +32,28 @@ pub type Response = silence | reply(Text) | finished(Exam)
 pub fn Session.new() -> Session { Session {} }
 
 pub fn Session.receive(edit self, bytes: [u8]) -> Response fails Mistake {
+  claim if succeeds and protocol.parse(bytes) returns some(command) {
+    has_run(old self, self, command)
+  }
+
+  claim if succeeds and protocol.parse(bytes) returns none {
+    @sections == old @sections and @open == old @open
+  }
+
+  claim old @heading is none or @heading == old @heading
+
+  // A line that can't be parsed is never just skipped.
+  claim if succeeds and protocol.parse(bytes) fails _ {
+    @sections == old @sections and @open is some(open) and open.unreadable is not none
+  }
+
+  // The papers are made from all of the sections, each in its place, and from her heading.
+  claim if succeeds and result is :finished(whole) {
+    @heading == whole.heading
+      and whole.sections.size == @sections.size
+      and every at, section in whole.sections { @sections[at] == section }
+  }
+
   @line += 1
   @size += bytes.size + 1
   if @size > max_exam_size { fail @mistake(:too_large) }
@@ -117,4 +142,38 @@ fn Session.finish(self) -> Response {
 fn OpenSection.read(self) -> Section {
   if @unreadable is some(found) { fail found }
   reading.read_section(@title, @line, @lines)
+}
+
+// What a command may do to the sections. Each line goes to the section that's open, and a section
+// is only accepted as a right reading of all its lines. No command touches any other section.
+spec fn has_run(was: Session, now: Session, command: Command) -> Bool {
+  match command {
+    :exam(heading) =>
+      now.heading == heading and now.sections == was.sections and now.open == was.open
+    :section(title) =>
+      now.sections == was.sections + [none] and now.has_begun(was.sections.size, title)
+    :redo(number, title) => 1 <= number <= was.sections.size
+      and now.sections == was.sections.with_item_at(number - 1, none)
+      and now.has_begun(number - 1, title)
+    :content(content) => now.sections == was.sections
+      and was.open is some(before)
+      and now.open is some(after)
+      and (after.index, after.title, after.unreadable)
+        == (before.index, before.title, before.unreadable)
+      and after.lines == before.lines + [reading.Line { number: now.line, content }]
+    :end_section => was.open is some(open)
+      and now.open is none
+      and now.sections.get(open.index) is some(ended)
+      and now.sections == was.sections.with_item_at(open.index, ended)
+      and if ended is some(section) {
+        open.unreadable is none
+          and section.title == open.title
+          and reading.are_groups_from(section.groups, open.lines)
+      }
+    :finish => now.sections == was.sections and now.open == was.open
+  }
+}
+
+spec fn Session.has_begun(self, index: Int, title: Text) -> Bool {
+  @open is some(open) and open.index == index and open.title == title and open.lines.is_empty()
 }
