@@ -85,8 +85,16 @@ fn parse_question(text: Str) -> Content {
 
 // Reads `[LAST] [LITERAL] OPTION text`, or the same with ANSWER.
 fn parse_option(line: Str) -> WrittenOption {
+  claim if succeeds { result.is_answer == has_mark(line, "ANSWER") }
+  claim if succeeds { result.is_last == has_mark(line, "LAST") }
+  claim if succeeds { result.is_literal == has_mark(line, "LITERAL") }
+
   var text = line, is_last = false, is_literal = false
   loop {
+    invariant has_mark(line, "ANSWER") == has_mark(text, "ANSWER")
+    invariant has_mark(line, "LAST") == (is_last or has_mark(text, "LAST"))
+    invariant has_mark(line, "LITERAL") == (is_literal or has_mark(text, "LITERAL"))
+
     (word, rest) = first_word(text)
     match word {
       "LAST" => is_last = true
@@ -102,4 +110,16 @@ fn parse_option(line: Str) -> WrittenOption {
 
     text = rest
   }
+}
+
+// Whether the line has this word before the option's text. So "OPTION LAST ANSWER" is a wrong
+// option that may move.
+spec fn has_mark(line: [u8], mark: [u8]) -> Bool {
+  decreases line.size
+
+  end = line.find_where(byte => byte == ' ' or byte == '\t') else return line == mark
+  word = line[..end]
+  word == mark
+    or ((word == "LAST".bytes or word == "LITERAL".bytes)
+      and has_mark(line[end + 1..].trim_start(), mark))
 }

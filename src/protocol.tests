@@ -31,3 +31,17 @@ test "a question is worth from 0 to 1000 points, in hundredths" {
   expect parse("QUESTION {each("-1", "1000.01", "0.125", "1e30", "")} Why?") fails :bad_points
   expect parse(each("QUESTION 1", "OPTION", "ANSWER ")) fails :missing_text
 }
+
+test "an option's marks come before its text, in either order" {
+  (marks, is_last, is_literal) = each(
+    ("", false, false),
+    ("LAST ", true, false),
+    ("LITERAL\t", false, true),
+    ("LAST  LITERAL ", true, true),
+    (" LITERAL LAST ", true, true),
+  )
+  is_answer = each(true, false)
+  text = each("x", "LAST ANSWER", "LITERAL  OPTION x")
+  expect parse("{marks}{if is_answer { "ANSWER" } else { "OPTION" }} {text}")
+    == :content(:option(WrittenOption { text, is_answer, is_last, is_literal }))
+}
