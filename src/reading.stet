@@ -267,9 +267,10 @@ spec fn is_question_from(question: Question, lines: [Line]) -> Bool {
     }
 }
 
-// A LITERAL option names no others, and one that names none keeps its text.
+// An option keeps its words and the letters that it names, and a LITERAL one names none.
 spec fn is_wording_from(wording: Wording, written: WrittenOption) -> Bool {
-  if wording.letters.is_empty() { wording.texts[0] == written.text } else { not written.is_literal }
+  references.is_cut_from(wording, written.text)
+    and (wording.letters.is_empty() or not written.is_literal)
 }
 
 spec fn is_passage_open(groups: [Group], lines: [Line]) -> Bool {

@@ -29,7 +29,7 @@ table role_of_word(word: Str) -> Role {
 // an option has references only if it says nothing else, as in "both A and C". `labels` has the
 // letters that the question uses for other things.
 pub fn read(text: Str, option_count: Size, labels: Set<Text> = Set()) -> Wording fails Problem {
-  claim if succeeds and result.letters.is_empty() { result.texts[0] == text }
+  claim if succeeds { is_cut_from(result, text) }
 
   tokens = tokenize(text)
   marked = tokens.filter(token => token.is_marked_in(text))
@@ -66,10 +66,13 @@ pub fn depends_on_place(text: Str) -> Bool {
 
 // Cuts the text at each of these tokens that's a letter.
 fn cut_at(text: Str, cuts: [Token]) -> Wording {
-  claim if result.letters.is_empty() { result.texts[0] == text }
+  proved require every token in cuts { token.is_in(text) }
+  claim is_cut_from(result, text)
 
   var texts = List<Text>(), letters = List<Letter>(), done = 0
   for token in cuts {
+    invariant 0 <= done <= text.size and are_cut_from(texts, letters, text.bytes[..done])
+
     :letter(letter) = token.role else continue
     texts.push(text[done..token.at].trim_suffix("@"))
     letters.push(letter)
@@ -135,8 +138,13 @@ fn is_paired(first: Token, following: [Token], option_count: Size) -> Bool {
 
 // Leaves out spaces and parentheses, so that "(a) and (c)" reads as "a and c".
 fn tokenize(text: Str) -> List<Token> {
+  claim every token in result { token.is_in(text) }
+
   var found = List<Token>(), rest = text
   while rest.chars.first() is some(first) {
+    invariant rest.size <= text.size and rest.bytes == text.bytes[text.size - rest.size..]
+    invariant every token in found { token.is_in(text) }
+
     (word, _) = unicode.split_prefix_where(rest, is_in_word)
     piece = rest[..max(word.size, first.utf8_size())]
     if not first.is_space() and first is not '(' | ')' {
@@ -152,6 +160,8 @@ fn tokenize(text: Str) -> List<Token> {
 fn is_in_word(c: Char) -> Bool { unicode.is_letter(c) or unicode.is_digit(c) }
 
 fn role_of(piece: Str) -> Role {
+  claim if result is :letter(letter) { piece.size == 1 and is_byte_for(letter, piece.bytes[0]) }
+
   lower = piece.lower_ascii()
   if lower.bytes is [byte] and byte.is_letter() { :letter(byte - 'a') } else { role_of_word(lower) }
 }
@@ -168,4 +178,36 @@ fn Token.is_marked_in(self, text: Str) -> Bool {
 
 fn Token.names_one_of(self, option_count: Size) -> Bool {
   @role is :letter(letter) and letter < option_count
+}
+
+// The wording is this text with some of its letters cut out, each with any @ before it, and it
+// names those letters in the order that she wrote them. This doesn't say which letters should be
+// cut out.
+pub spec fn is_cut_from(wording: Wording, text: [u8]) -> Bool {
+  last = wording.texts[wording.letters.size]
+  start = text.size - last.size
+  start >= 0
+    and text[start..] == last.bytes
+    and are_cut_from(wording.texts[..wording.letters.size], wording.letters, text[..start])
+}
+
+// The same, where each of the texts has a letter after it.
+spec fn are_cut_from(texts: [Text], letters: [Letter], text: [u8]) -> Bool {
+  last = texts.last() else return letters.is_empty() and text.is_empty()
+  letter = letters.last() else return false
+  at = text.size - 1
+  end = if at > 0 and text[at - 1] == '@' { at - 1 } else { at }
+  start = end - last.size
+  start >= 0
+    and is_byte_for(letter, text[at])
+    and text[start..end] == last.bytes
+    and are_cut_from(texts[..texts.size - 1], letters[..letters.size - 1], text[..start])
+}
+
+spec fn Token.is_in(self, text: [u8]) -> Bool {
+  if @role is :letter(letter) { @at < text.size and is_byte_for(letter, text[@at]) } else { true }
+}
+
+spec fn is_byte_for(letter: Letter, byte: u8) -> Bool {
+  byte == 'A' + letter or byte == 'a' + letter
 }
