@@ -45,3 +45,15 @@ test "a list of letters is put back in alphabetical order" {
   ]
   expect orders(lines, 1) == ["y;x;both A and B;B but not A"]
 }
+
+test "letters aren't sorted where that would change what an option says" {
+  lines: List<Str> = [
+    "ANSWER x;",
+    "OPTION y;",
+    "OPTION z;",
+    "LAST OPTION (A, B) or C;",
+    "LAST OPTION A, and B is false",
+  ]
+  expect orders(lines, 2)
+    == ["y;z;x;(C, A) or B;C, and A is false", "z;y;x;(C, B) or A;C, and B is false"]
+}

@@ -41,7 +41,8 @@ pub fn read(text: Str, option_count: Size, labels: Set<Text> = Set()) -> Wording
       fail Problem.unclear_reference
     }
 
-    return Wording { ..cut_at(text, tokens), is_list: is_list(tokens) }
+    wording = cut_at(text, tokens)
+    return Wording { ..wording, is_list: is_list(tokens) and not is_grouped(wording) }
   }
 
   if may_hold_reference(tokens, option_count) { fail Problem.unclear_reference }
@@ -105,8 +106,23 @@ fn is_list(tokens: [Token]) -> Bool {
     return false
   }
 
+  // "A, and B is false" is two clauses, and only the second letter is false.
+  if tokens[first + 1].role is :comma
+      and last == first + 3
+      and tokens[last..].any(token => token.role is :verdict) {
+    return false
+  }
+
   tokens[last - 1].role is :joiner
     and tokens[first..last - 1].all(token => token.role is :letter(_) | :comma)
+}
+
+// True if parentheses set some letters apart, as in "(A, B) or C" but not in "(a), (b) or (c)".
+fn is_grouped(wording: Wording) -> Bool {
+  require not wording.letters.is_empty()
+
+  gaps = wording.texts[1..wording.letters.size]
+  gaps.any(gap => gap.has('(') != gaps[0].has('(') or gap.has(')') != gaps[0].has(')'))
 }
 
 // True if letters are used as a reference would use them, though among other words.

@@ -51,6 +51,23 @@ test "only a single list may have its letters sorted" {
   ).is_list
 }
 
+test "letters that are grouped, or are in separate clauses, keep their order" {
+  expect not read(
+    each("(A, B) or C", "A, (B or C)", "(A, B) or (C)", "A, and B is false"),
+    5,
+  ).is_list
+  expect read(
+    each(
+      "(a), (b) or (c)",
+      "a), b) and c)",
+      "both (A and B)",
+      "neither A, nor B",
+      "A, B, and C are false",
+    ),
+    5,
+  ).is_list
+}
+
 test "a doubtful option is refused" {
   text = each(
     "Vitamins A and C",
