@@ -24,11 +24,7 @@ pub fn Wording.with_letters(self, letters: [Letter]) -> Text {
   claim result.bytes == woven(@texts, letters)
 
   var text = @texts[0]
-  for index, letter in letters {
-    invariant text.bytes == woven(@texts[..index + 1], letters[..index])
-
-    text.add("{format_letter(letter)}{@texts[index + 1]}")
-  }
+  for index, letter in letters { text.add("{format_letter(letter)}{@texts[index + 1]}") }
 
   text
 }
@@ -178,7 +174,4 @@ pub proof fn Section.questions_of_group(self, at: Size) {
   spec all = @groups.flat_map(group => group.questions)
   claim before.size + @groups[at].questions.size <= all.size
   claim every index, question in @groups[at].questions { all[before.size + index] == question }
-
-  flat_map_join(@groups[..at + 1], @groups[at + 1..], group => group.questions)
-  flat_map_join(@groups[..at], [@groups[at]], group => group.questions)
 }

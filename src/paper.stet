@@ -52,10 +52,11 @@ pub fn deal(source: Exam, earlier_keys: [List<Letter>]) -> Paper {
   var spreader = Spreader(earlier_keys), parts = List<Part>()
   for index, section in source.sections {
     invariant parts.size == index
-    invariant spreader.earlier_keys == earlier_keys
+
+    // Each part so far is a version of the section in its place.
+    invariant every at in 0..index { parts[at].is_version_of(source.sections[at]) }
     invariant parts.sum(part => items_in(part.blocks)) == spreader.chosen()
     invariant spreader.chosen() == source.sections[..index].sum(done => done.size())
-    invariant every at in 0..index { parts[at].is_version_of(source.sections[at]) }
     invariant parts.sum(part => worth_in(part.blocks))
       == source.sections[..index].sum(done => done.worth())
 

@@ -43,10 +43,8 @@ fn Printer.part(edit self, part: Part) {
   @body.add("SECTION {@section_number} {part.title}\n")
   spec heading = @body.bytes
   for at, block in part.blocks {
-    invariant @section_number == old @section_number + 1
     invariant @question_number == before + items_in(part.blocks[..at])
     invariant @body.bytes == heading + blocks_text(part.blocks[..at], before)
-    invariant @key.bytes == old @key.bytes + blocks_key(part.blocks[..at], @section_number, before)
 
     @block(block)
   }
@@ -62,11 +60,8 @@ fn Printer.block(edit self, block: Block) {
     @text("PASSAGE {@question_number + 1}-{@question_number + block.items.size}", passage)
   }
 
-  spec passage_end = @body.bytes
   for at, item in block.items {
     invariant @section_number == old @section_number and @question_number == before + at
-    invariant @body.bytes == passage_end + items_text(block.items[..at], before)
-    invariant @key.bytes == old @key.bytes + items_key(block.items[..at], @section_number, before)
 
     @item(item)
   }
@@ -95,8 +90,6 @@ fn Printer.text(edit self, start: Str, lines: [Text]) {
   claim @body.bytes == old @body.bytes + lines_text(start, lines)
 
   for index, line in lines {
-    invariant @body.bytes == old @body.bytes + lines_text(start, lines[..index])
-
     @body.add(if index == 0 { start } else { "MORE" })
     @body.add(if line.is_empty() { "\n" } else { " {line}\n" })
   }

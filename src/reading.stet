@@ -33,6 +33,8 @@ pub fn read_section(title: Str, line: Int, lines: [Line]) -> Section fails Mista
     spec questions = groups.flat_map(group => group.questions)
 
     invariant 0 <= done and reader.rest == lines[done..]
+
+    // The groups so far are the lines so far, and the next question isn't under the last passage.
     invariant are_groups_from(groups, lines[..done])
     invariant not is_passage_open(groups, lines[..done]) or ends_a_passage(reader.rest)
     invariant is_numbered(questions, 0) and reader.question_count == questions.size
@@ -76,7 +78,6 @@ fn Reader.group(edit self) -> Group {
 
     invariant 0 <= done <= below.size and @rest == below[done..]
     invariant are_questions_from(questions, below[..done])
-    invariant is_numbered(questions, old @question_count)
     invariant @question_count == old @question_count + questions.size
 
     questions.push(@question(labels))
@@ -132,9 +133,7 @@ fn Reader.continued(edit self, first: Str) -> List<Text> {
 
   var text: List<Text> = [first]
   while @rest is [Line { content: :more(more), .. }, ..] {
-    invariant 1 <= text.size <= old @rest.size + 1 and @rest == (old @rest)[text.size - 1..]
     invariant text[0] == first
-    invariant every at in 1..text.size { (old @rest)[at - 1].content == :more(text[at]) }
 
     text.push(more)
     @rest = @rest[1..]
@@ -156,10 +155,6 @@ fn Reader.options(edit self) -> List<OptionLine> {
 
   var options = List<OptionLine>()
   while @rest is [Line { content: :option(option), number }, ..] {
-    invariant options.size <= old @rest.size and @rest == (old @rest)[options.size..]
-    invariant every at, written in options { (old @rest)[at].content == :option(written.option) }
-    invariant has_pinned_last(options)
-
     if options.last() is some(previous) and previous.option.is_last and not option.is_last {
       fail Mistake { line: number, problem: :not_last }
     }

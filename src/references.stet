@@ -159,7 +159,6 @@ fn tokenize(text: Str) -> List<Token> {
   var found = List<Token>(), rest = text
   while rest.chars.first() is some(first) {
     invariant rest.size <= text.size and rest.bytes == text.bytes[text.size - rest.size..]
-    invariant every token in found { token.is_in(text) }
 
     (word, _) = unicode.split_prefix_where(rest, is_in_word)
     piece = rest[..max(word.size, first.utf8_size())]
