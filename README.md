@@ -67,14 +67,44 @@ Otherwise `FINISH` gets each version, then `DONE`, and the connection closes. Wi
 `QUESTION` has its number and its points, and `PASSAGE` the numbers of its questions. `KEY 2 B 1.3` says that question 2's answer is B, and that you wrote it as section 1's third question.
 
 ## What's proved
-These hold for every paper that's made from the sections as they were read, whatever the seed (src/paper.stet and src/item.stet):
+These hold for any exam and any seed. Each step begins with what the one before it gives.
+
+**Collecting your lines** (src/protocol.stet and src/session.stet)
+- An option is `ANSWER`, `LAST` or `LITERAL` just when that word comes before its text.
+- Each line goes to the section that's open, and `REDO` replaces only the section that it names. A section with a line that can't be parsed is never accepted.
+- The papers are made from all of your sections, in order.
+
+**Reading a section that's accepted** (src/reading.stet and src/references.stet)
+- It has each of your questions once, with its text, its points and its options in order.
+- Each question is under the passage that you wrote it under, or under none if none was open.
+- The answer is the option that you marked `ANSWER`, and the pinned options are those marked `LAST`.
+- An option keeps its words, apart from the `@` marks on its references. Each reference names the letter that you wrote there, and a `LITERAL` option has none.
+
+**Making a version** (src/paper.stet, src/spreading.stet and src/item.stet)
 - Each question is there exactly once, in its own section, and the total is the exam's.
 - Each passage is grouped with all of its questions and no others.
 - Each of a question's options is there exactly once, and a pinned one hasn't moved.
 - The key points to the option that was marked correct.
-- The new letters for a reference lead to the options that its old letters did.
+- The new letters for a reference lead to the options that its old letters did. They're in the same order, unless the option was taken for a plain list.
+- Every answer has a letter to go to, and the one that's chosen is one that it may move to.
 
-The rest is only tested. That includes reading the teacher's lines, telling which letters are references, spreading the answers, getting the same papers from the same seed, and printing a paper as text. src/audit.tests checks all the rules above on the server's printed replies to generated exams. That the letter chosen for an answer is one that it may move to is checked on every call.
+**Printing it** (src/printing.stet)
+- The text is exactly that version: its questions numbered from 1, each passage right before its questions, each option after its letter, and then the key and the total.
+- A printed option has its own words, with those new letters in them.
+- Each `KEY` line has the letter of the answer to the question that's printed with that number.
+
+### Where the proofs stop
+- They say what an accepted exam gives, and not that a valid exam is accepted.
+- They begin at a line that's been split into its command, numbers and text, and end at a version's text, before it's sent. They take on trust how a number of points is written out.
+- They don't say which letters in an option are references, or which references are a plain list. Both are judged from English wording.
+- They don't say that anything is shuffled, how the answers are spread, or that a later release gives the same papers.
+- They're about calls that return, and they rely on Stet's libraries. That counts and totals don't overflow, which the limit on an exam's size rules out, is checked at run time. So are the places where an option's text is cut, and that a question's letters are all among its options. A failed check would end that connection without `DONE`.
+
+### What's only tested
+Everything that the proofs leave out is only tested, as are the limits and the replies to mistakes.
+- src/audit.tests checks the rules in NOTES.md on the server's replies to generated exams, from the text alone. They have 1 to 26 versions, `REDO`, `LITERAL` and `MORE`, and options that name later options or ones that name others.
+- src/main.tests fixes every version of three exams, letter for letter, so that a release that changed them would fail. They are the example, test/golden/mixed.txt and a long one.
+- test/run.py sends the largest exams, and many at once, to the built server.
 
 ## The code
 In src/, **talk** handles a connection, **protocol** parses a line, and **session** collects the sections. **reading** and **references** turn a section's lines into the types of **exam**, and **mistake** lists what they may refuse. **paper** makes a version, with **spreading** to choose each answer's letter and **item** to order the options. **printing** writes it out.
