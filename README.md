@@ -67,7 +67,7 @@ Otherwise `FINISH` gets each version, then `DONE`, and the connection closes. Wi
 `QUESTION` has its number and its points, and `PASSAGE` the numbers of its questions. `KEY 2 B 1.3` says that question 2's answer is B, and that you wrote it as section 1's third question.
 
 ## What's proved
-These hold for any exam and any seed. Each step begins with what the one before it gives.
+These hold for any exam and any seed.
 
 **Collecting your lines** (src/protocol.stet and src/session.stet)
 - An option is `ANSWER`, `LAST` or `LITERAL` just when that word comes before its text.
@@ -95,14 +95,14 @@ These hold for any exam and any seed. Each step begins with what the one before 
 
 ### Where the proofs stop
 - They say what an accepted exam gives, and not that a valid exam is accepted.
-- They begin at a line that's been split into its command, numbers and text, and end at a version's text, before it's sent. They take on trust how a number of points is written out.
+- They begin at a line that's been split into its command, numbers and text, and end at a version's text, before it's sent. They don't cover how src/talk.stet passes one step's result to the next, or how many versions it sends. They take on trust how a number of points is written out.
 - They don't say which letters in an option are references, or which references are a plain list. Both are judged from English wording.
 - They don't say that anything is shuffled, how the answers are spread, or that a later release gives the same papers.
 - They're about calls that return, and they rely on Stet's libraries. That counts and totals don't overflow, which the limit on an exam's size rules out, is checked at run time. So are the places where an option's text is cut, and that a question's letters are all among its options. A failed check would end that connection without `DONE`.
 
 ### What's only tested
-Everything that the proofs leave out is only tested, as are the limits and the replies to mistakes.
-- src/audit.tests checks the rules in NOTES.md on the server's replies to generated exams, from the text alone. They have 1 to 26 versions, `REDO`, `LITERAL` and `MORE`, and options that name later options or ones that name others.
+What the proofs leave out is only tested, as are the limits and the replies to mistakes. The `BYE` from a busy server isn't tested.
+- src/audit.tests checks the seven rules in NOTES.md on the server's replies to generated exams, from the text alone. They have 1 to 26 versions, `REDO`, `LITERAL` and `MORE`, and options that name later options or ones that name others.
 - src/main.tests fixes every version of three exams, letter for letter, so that a release that changed them would fail. They are the example, test/golden/mixed.txt and a long one.
 - test/run.py sends the largest exams, and many at once, to the built server.
 
