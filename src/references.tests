@@ -96,3 +96,19 @@ test "an @ in an address or a formula isn't a mark" {
   text = each("a@b.com", "A@B")
   expect found_in(text) == text
 }
+
+test "quotes, small letters and other joining words don't hide a reference" {
+  text = each(
+    `Both "A" and "C"`,
+    "A as well as C",
+    "Both A and also C",
+    "Both A and\u{200b} C",
+    "(a), (c)",
+    "a, c",
+    "a through c",
+    "Both a and C are mammals",
+    "(b), but only in winter",
+    "Faster than option (b)",
+  )
+  expect read(text, 5) fails :unclear_reference
+}
