@@ -112,3 +112,68 @@ test "quotes, small letters and other joining words don't hide a reference" {
   )
   expect read(text, 5) fails :unclear_reference
 }
+
+// The letters that an option is taken to name, or none if it's refused.
+fn named_by(text: Str) -> List<Letter>? {
+  wording = read(text, 5) catch _ { return none }
+  wording.letters
+}
+
+// Ways to write an option's letter, which stands at the %.
+const styles: List<Text> = ["%", "(%)", "%)", "[%]", "'%'", `"%"`, "“%”", "‘%’", "*%*", "\u{200b}%"]
+
+fn spelled(letter: Letter, style: Str, is_small: Bool) -> Text {
+  capital = "{exam.format_letter(letter)}"
+  style.replace("%", if is_small { capital.lower_ascii() } else { capital })
+}
+
+test "two joined letters are rewritten or refused, however they're written" {
+  frame = each("%", "Both %", "% only.", "% are mammals")
+  joint = each("and", "&", "or", "and/or", "and also", "As well as", "together with", "through")
+  (first, second) = each((Letter(0), Letter(2)), (Letter(3), Letter(0)))
+  for style in styles {
+    for (is_small, is_second_small) in [(false, false), (true, true), (true, false)] {
+      pair = "{spelled(first, style, is_small)} {joint} {spelled(second, style, is_second_small)}"
+      text = frame.replace("%", pair)
+      expect named_by(text) is none or named_by(text) == [first, second]
+    }
+  }
+}
+
+test "so are those that are joined by a sign, unless they could be algebra" {
+  joint = each(", ", "; ", " + ", " plus ", "/", "-", "—", " to ")
+  for (style, is_small) in styles.map(style => (style, false)) + [("(%)", true), ("%)", true)] {
+    expect named_by(spelled(0, style, is_small) + joint + spelled(2, style, is_small)) is none
+  }
+}
+
+test "a letter that's called an option is refused among other words" {
+  noun = each("option", "Answer", "choice")
+  (letter, is_small) = (Letter(each(0, 3)), each(true, false))
+  for style in styles {
+    expect named_by("Faster than {noun} {spelled(letter, style, is_small)}") is none
+  }
+}
+
+test "articles, dates, formulas and code aren't doubtful" {
+  text = each(
+    "A well, a river and a lake",
+    "Dig a well with a drill",
+    "Vitamin C with a meal",
+    "Vitamin D and a well-balanced diet",
+    "To answer a question",
+    "44 B.C. to A.D. 14",
+    "Adenine (A) and thymine (T)",
+    "From a to b",
+    "a plus b",
+    "(a, b)",
+    "(a + b)/c",
+    "f(a) + f(b)",
+    "k[A][B]",
+    "A * B",
+    "['a', 'b']",
+    "a; b",
+    `"C"`,
+  )
+  expect found_in(text) == text
+}
