@@ -7,10 +7,21 @@ import ./mistake { Problem }
 // A word, or one character of punctuation. `at` is its offset in bytes.
 data Token { at: Size, text: Str, role: Role }
 
-type Role = letter(Letter) | joiner | comma | qualifier | noun | verdict | filler | link | other
+type Role =
+  | letter(Letter)
+  | joiner
+  | comma
+  | qualifier
+  | noun
+  | verdict
+  | filler
+  | loose_joiner
+  | link
+  | wrapper
+  | other
 
-// A plain reference has only letters and these words, apart from the links. A link may make a range
-// or a formula, which new letters wouldn't fit.
+// A plain reference has only letters and the words down to the fillers. The rest may make a range,
+// a formula or a quotation, which new letters wouldn't fit.
 table role_of_word(word: Str) -> Role {
   "and" or "or" or "nor" or "&"       => :joiner
   ","                                 => :comma
@@ -21,7 +32,10 @@ table role_of_word(word: Str) -> Role {
   "true" or "correct" or "right"      => :verdict
   "false" or "incorrect" or "wrong"   => :verdict
   "is" or "are" or "as" or "of" or "the" or "above" or "." or ";" => :filler
-  "to" or "through" or "-" or "–" or "+" or "/" => :link
+  "also" or "along" or "together" or "through" or "thru" => :loose_joiner
+  "to" or "with" or "plus" or "-" or "–" or "—" or "+" or "/" => :link
+  "\"" or "'" or "“" or "”" or "‘" or "’" or "«" or "»" => :wrapper
+  "[" or "]" or "*" or "@"            => :wrapper
   else                                => :other
 }
 
@@ -45,7 +59,7 @@ pub fn read(text: Str, option_count: Size, labels: Set<Text> = Set()) -> Wording
     return Wording { ..wording, is_list: is_list(tokens) and not is_grouped(wording) }
   }
 
-  if may_hold_reference(tokens, option_count) { fail Problem.unclear_reference }
+  if may_hold_reference(text, tokens, option_count) { fail Problem.unclear_reference }
   Wording { texts: [text] }
 }
 
@@ -86,7 +100,7 @@ fn cut_at(text: Str, cuts: [Token]) -> Wording {
 
 // Letters alone don't count, since "B" may be a blood group and "A, C, B" a route.
 fn is_plain_reference(tokens: [Token]) -> Bool {
-  tokens.all(token => token.role is not :link | :other)
+  tokens.all(token => token.role is not :loose_joiner | :link | :wrapper | :other)
     and tokens.any(token => token.role is :joiner | :qualifier | :noun | :verdict)
     and not has_only_an_article(tokens)
 }
@@ -102,9 +116,7 @@ fn has_only_an_article(tokens: [Token]) -> Bool {
 fn is_list(tokens: [Token]) -> Bool {
   first = tokens.find_where(token => token.is_letter()) else return false
   last = tokens.find_last_where(token => token.is_letter()) else return false
-  if first == last or tokens[..first].any(token => token.text.equals_no_case_ascii("not")) {
-    return false
-  }
+  if first == last or tokens[..first].any(token => token.is_word("not")) { return false }
 
   // "A, and B is false" is two clauses, and only the second letter is false.
   if tokens[first + 1].role is :comma
@@ -126,30 +138,78 @@ fn is_grouped(wording: Wording) -> Bool {
 }
 
 // True if letters are used as a reference would use them, though among other words.
-fn may_hold_reference(tokens: [Token], option_count: Size) -> Bool {
-  for at, token in tokens {
-    if not token.names_one_of(option_count) { continue }
-    if is_paired(token, tokens[at + 1..], option_count) { return true }
-    if not token.is_capital() { continue }
+fn may_hold_reference(text: Str, tokens: [Token], option_count: Size) -> Bool {
+  // Small letters count here, as in "a, c", unless they're a point such as "(a, c)".
+  is_bare_list = not text.has('(') and tokens.all(token => token.role is :letter(_) | :comma)
+
+  words = skimmed(tokens)
+  for at, word in words {
+    if not word.names_one_of(option_count) { continue }
+    if pair_at(words, at, option_count) is some(pair) and (is_bare_list or pair.is_doubtful(text)) {
+      return true
+    }
 
     // These are for "A, but only in winter", and for "faster than option B".
-    if at == 0 and tokens.get(1)?.role is some(:comma | :joiner | :qualifier) { return true }
-    if at > 0 and tokens[at - 1].role is :noun { return true }
+    if at == 0
+        and word.is_label_in(text)
+        and words.get(1)?.role is some(:comma | :joiner | :qualifier) {
+      return true
+    }
+
+    if at > 0 and words[at - 1].role is :noun and not begins_a_phrase(text, words[at..]) {
+      return true
+    }
   }
 
   false
 }
 
-// True if a letter is joined to the next, as in "vitamins A and C" or "A through C". Small letters
-// need a word between them, since "f(a, b)" and "a + b" are algebra.
-fn is_paired(first: Token, following: [Token], option_count: Size) -> Bool {
-  gap = following.find_where(token => token.role is not :joiner | :comma | :qualifier | :link)
-    else return false
-  second = following[gap]
-  if gap == 0 or not second.names_one_of(option_count) { return false }
-  if first.is_capital() { return second.is_capital() }
+// Leaves out quotation marks and the like, and makes one word of "as well as".
+fn skimmed(tokens: [Token]) -> List<Token> {
+  var words = List<Token>()
+  for token in tokens {
+    if token.role is :wrapper { continue }
+    if token.is_word("as")
+        and words is [.., first, second]
+        and first.is_word("as")
+        and second.is_word("well") {
+      words.truncate(words.size - 2)
+      words.push(Token { ..token, role: :loose_joiner })
+    } else {
+      words.push(token)
+    }
+  }
 
-  not second.is_capital() and following[..gap].any(token => token.role is :joiner | :qualifier)
+  words
+}
+
+// Two options' letters with only joining words or signs between them. `rest` begins at the second.
+data Pair { first: Token, gap: [Token], rest: [Token] } where not rest.is_empty()
+
+fn pair_at(words: [Token], at: Size, option_count: Size) -> Pair? {
+  following = words[at + 1..]
+  gap = try following.find_where(word => not word.is_joining_word() and not word.is_sign())
+  if gap == 0 or not following[gap].names_one_of(option_count) { return none }
+
+  Pair { first: words[at], gap: following[..gap], rest: following[gap..] }
+}
+
+// True of "vitamins A and C" and "(a) + (c)". Other small letters need a word between them, since
+// "f(a, b)" and "a + b" are algebra.
+fn Pair.is_doubtful(self, text: Str) -> Bool {
+  if @first.is_label_in(text) and @rest[0].is_label_in(text) { return true }
+  if @first.is_capital() and begins_a_phrase(text, @rest) { return false }
+
+  @gap.any(word => word.is_joining_word())
+}
+
+// True if the words begin with the small "a" of a phrase such as "a protein".
+fn begins_a_phrase(text: Str, words: [Token]) -> Bool {
+  [first, second, ..] = words else return false
+  first.text == "a"
+    and not first.is_label_in(text)
+    and not second.is_joining_word()
+    and second.role is not :comma | :filler
 }
 
 // Leaves out spaces and parentheses, so that "(a) and (c)" reads as "a and c".
@@ -177,6 +237,8 @@ fn is_in_word(c: Char) -> Bool { unicode.is_letter(c) or unicode.is_digit(c) }
 fn role_of(piece: Str) -> Role {
   claim if result is :letter(letter) { piece.size == 1 and is_byte_for(letter, piece.bytes[0]) }
 
+  if piece.chars.all(unicode.is_default_ignorable) { return :wrapper }
+
   lower = piece.lower_ascii()
   if lower.bytes is [byte] and byte.is_letter() { :letter(byte - 'a') } else { role_of_word(lower) }
 }
@@ -184,6 +246,15 @@ fn role_of(piece: Str) -> Role {
 fn Token.is_letter(self) -> Bool { @role is :letter(_) }
 
 fn Token.is_capital(self) -> Bool { @text.bytes is ['A'..='Z'] }
+
+// True of "A" and "(a)", which are written as an option's letter usually is.
+fn Token.is_label_in(self, text: Str) -> Bool { @is_capital() or text.get(@at + 1) == ')' }
+
+fn Token.is_word(self, word: Str) -> Bool { @text.equals_no_case_ascii(word) }
+
+fn Token.is_joining_word(self) -> Bool { @role is :joiner | :loose_joiner | :qualifier }
+
+fn Token.is_sign(self) -> Bool { @role is :comma | :link or @text == ";" }
 
 // An @ that's joined to the word before it, as in "a@b.com", isn't a mark.
 fn Token.is_marked_in(self, text: Str) -> Bool {
