@@ -177,3 +177,7 @@ test "articles, dates, formulas and code aren't doubtful" {
   )
   expect found_in(text) == text
 }
+
+test "an A that may be an article or a letter is refused" {
+  expect read(each("B is a correct answer", "Only A correct"), 5) fails :unclear_reference
+}
