@@ -181,3 +181,25 @@ test "articles, dates, formulas and code aren't doubtful" {
 test "an A that may be an article or a letter is refused" {
   expect read(each("B is a correct answer", "Only A correct"), 5) fails :unclear_reference
 }
+
+const verdicts: List<Text> = ["true", "correct", "right", "false", "incorrect", "wrong"]
+
+test "a reference to A is rewritten or refused wherever one to B is rewritten" {
+  frame = each("%", "Only %", "Option %", "%.", "% only", "%, C false", "% and option C false")
+  for verdict in verdicts {
+    for (style, is_small) in [("%", false), ("%", true), ("(%)", true)] {
+      to_a = frame.replace("%", "{spelled(0, style, is_small)} {verdict}")
+      to_b = frame.replace("%", "{spelled(1, style, is_small)} {verdict}")
+      expect named_by(to_b)?.first() == 1
+      expect named_by(to_a) is none or named_by(to_a)?.first() == 0
+    }
+  }
+}
+
+test "an article is never rewritten" {
+  start = each("", "Not ", "B is ", "B is not ", "Neither B nor C is ", "@B is ", "B, ")
+  noun = each("answer", "choice", "option")
+  for kind in [" ", " true or false "] + verdicts.map(verdict => " {verdict} ") {
+    expect not (named_by("{start}a{kind}{noun}") else []).has(0)
+  }
+}
