@@ -51,7 +51,8 @@ pub fn read(text: Str, option_count: Size, labels: Set<Text> = Set()) -> Wording
 
   // Letters such as those of "X or Y" and "I only" aren't any option's.
   if tokens.any(token => token.names_one_of(option_count)) and is_plain_reference(tokens) {
-    if tokens.all(token => not token.is_letter() or labels.has(token.text)) {
+    if tokens.all(token => not token.is_letter() or labels.has(token.text))
+        or may_have_an_article(tokens) {
       fail Problem.unclear_reference
     }
 
@@ -102,14 +103,33 @@ fn cut_at(text: Str, cuts: [Token]) -> Wording {
 fn is_plain_reference(tokens: [Token]) -> Bool {
   tokens.all(token => token.role is not :loose_joiner | :link | :wrapper | :other)
     and tokens.any(token => token.role is :joiner | :qualifier | :noun | :verdict)
-    and not has_only_an_article(tokens)
+    and not (has_one_letter(tokens) and has_an_article(tokens))
 }
 
-// True if the only letter is the "a" of a phrase such as "a false choice".
-fn has_only_an_article(tokens: [Token]) -> Bool {
-  if tokens.count(token => token.is_letter()) != 1 { return false }
-  at = tokens.find_where(token => token.text is "a" | "A") else return false
-  tokens.get(at + 1)?.role is some(:noun | :verdict)
+fn has_one_letter(tokens: [Token]) -> Bool { tokens.count(token => token.is_letter()) == 1 }
+
+// "A right" may be a thing that a citizen has, or may say that option A is right.
+fn may_have_an_article(tokens: [Token]) -> Bool {
+  at = tokens.find_where(token => token.is_word("a")) else return false
+  has_an_article(tokens) or (has_one_letter(tokens) and tokens.get(at + 1)?.role is some(:verdict))
+}
+
+fn has_an_article(tokens: [Token]) -> Bool {
+  for at in 0..tokens.size {
+    if begins_with_article(tokens[at..]) { return true }
+  }
+
+  false
+}
+
+// True of "a choice" and "a true or false answer", but not of "A true and option B false".
+fn begins_with_article(tokens: [Token]) -> Bool {
+  [first, second, ..] = tokens else return false
+  if not first.is_word("a") or second.role is not :noun | :verdict { return false }
+
+  following = tokens[1..]
+  end = following.find_where(token => token.role is not :verdict | :joiner) else return false
+  following[end].role is :noun and following.get(end + 1)?.role is not some(:letter(_))
 }
 
 // True if the letters are one list, such as "A, B and D", which means the same in any order.
