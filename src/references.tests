@@ -203,3 +203,7 @@ test "an article is never rewritten" {
     expect not (named_by("{start}a{kind}{noun}") else []).has(0)
   }
 }
+
+test "a reference with only some of its letters marked is refused" {
+  expect named_by(each("Both @A and C", "@A, B and C are mammals", "@A and@C")) is none
+}
