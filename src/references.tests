@@ -207,3 +207,40 @@ test "an article is never rewritten" {
 test "a reference with only some of its letters marked is refused" {
   expect named_by(each("Both @A and C", "@A, B and C are mammals", "@A and@C")) is none
 }
+
+test "marking any of a reference's letters never leaves the others behind" {
+  frame = each(
+    "Both 1, 2 and 3",
+    "1, 2 or 3 will float",
+    "1 is true, 2 is false and 3 is true",
+    "Option 1 and option 2, but not option 3",
+    "Mammals: 1 as well as 2 & 3",
+  )
+  (first, second, third) = (each("", "@"), each("", "@"), each("", "@"))
+  for (style, is_small) in [("%", false), ("(%)", true), (`"%"`, false)] {
+    var text = Text(frame)
+    for letter, mark in [first, second, third] {
+      written = spelled(Letter(letter), style.replace("%", "{mark}%"), is_small)
+      text = text.replace("{letter + 1}", written)
+    }
+
+    is_all_marked = first == "@" and second == "@" and third == "@"
+    is_any_marked = first == "@" or second == "@" or third == "@"
+    if is_any_marked {
+      expect named_by(text) == if is_all_marked { some([0, 1, 2]) } else { none }
+    }
+  }
+}
+
+test "a letter that has a word of its own may stand beside a marked one" {
+  text = each(
+    "Vitamin A and @B",
+    "@B and vitamin A",
+    "@B, but not point C",
+    "@B and a protein",
+    "@B is a correct answer",
+    "Vitamins A and C, unlike @B",
+    "@B or X",
+  )
+  expect named_by(text) == [1]
+}
