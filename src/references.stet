@@ -47,7 +47,10 @@ pub fn read(text: Str, option_count: Size, labels: Set<Text> = Set()) -> Wording
 
   tokens = tokenize(text)
   marked = tokens.filter(token => token.is_marked_in(text))
-  if not marked.is_empty() { return cut_at(text, marked) }
+  if not marked.is_empty() {
+    if is_half_marked(text, tokens, option_count) { fail Problem.half_marked }
+    return cut_at(text, marked)
+  }
 
   // Letters such as those of "X or Y" and "I only" aren't any option's.
   if tokens.any(token => token.names_one_of(option_count)) and is_plain_reference(tokens) {
@@ -179,6 +182,29 @@ fn may_hold_reference(text: Str, tokens: [Token], option_count: Size) -> Bool {
     if at > 0 and words[at - 1].role is :noun and not begins_a_phrase(text, words[at..]) {
       return true
     }
+  }
+
+  false
+}
+
+// True if an option with marks seems to lack one, as "both @A and C" does. A letter with a word of
+// its own before it, as in "vitamin A and @C", needs none.
+fn is_half_marked(text: Str, tokens: [Token], option_count: Size) -> Bool {
+  words = skimmed(tokens)
+  says_nothing_else = words.all(word => word.role is not :other)
+  for at, word in words {
+    if not word.names_one_of(option_count) { continue }
+
+    is_marked = word.is_marked_in(text)
+    if not is_marked {
+      if says_nothing_else and not begins_with_article(words[at..]) { return true }
+      if at > 0 and words[at - 1].role is :other and words[at - 1].text.chars.all(is_in_word) {
+        continue
+      }
+    }
+
+    pair = pair_at(words, at, option_count) else continue
+    if pair.is_doubtful(text) and pair.rest[0].is_marked_in(text) != is_marked { return true }
   }
 
   false

@@ -205,7 +205,7 @@ test "an article is never rewritten" {
 }
 
 test "a reference with only some of its letters marked is refused" {
-  expect named_by(each("Both @A and C", "@A, B and C are mammals", "@A and@C")) is none
+  expect read(each("Both @A and C", "@A, B and C are mammals", "@A and@C"), 5) fails :half_marked
 }
 
 test "marking any of a reference's letters never leaves the others behind" {
