@@ -244,3 +244,5 @@ test "a letter that has a word of its own may stand beside a marked one" {
   )
   expect named_by(text) == [1]
 }
+
+test "a range is refused even when it's marked" { expect named_by("@A through @C") is none }
