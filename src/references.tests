@@ -246,3 +246,22 @@ test "a letter that has a word of its own may stand beside a marked one" {
 }
 
 test "a range is refused even when it's marked" { expect named_by("@A through @C") is none }
+
+// The options inside a range aren't written, so no new letters at its ends could follow them.
+test "no range is accepted, whichever of its ends are marked" {
+  frame = each("%", "All of %", "Options % are mammals", "@D, and % too")
+  sign = each(" through ", " THRU ", " to ", " through to ", " up to ", "-", " – ", "—", "…", "..")
+  (first, second) = each(("@", "@"), ("@", ""), ("", "@"))
+  for (style, is_small) in [("%", false), ("(%)", true), ("'%'", false)] {
+    from = spelled(0, style.replace("%", "{first}%"), is_small)
+    to = spelled(2, style.replace("%", "{second}%"), is_small)
+    expect named_by(frame.replace("%", from + sign + to)) is none
+  }
+
+  expect named_by("Option @A{sign}option @C") is none
+}
+
+test "marked letters may be joined in other ways" {
+  text = each("@A + @C", "@A/@C", "@A minus @C", "@A is close to @C", "@A. @C", "@A - and not @C")
+  expect named_by(text) == [0, 2]
+}
