@@ -48,6 +48,7 @@ pub fn read(text: Str, option_count: Size, labels: Set<Text> = Set()) -> Wording
   tokens = tokenize(text)
   marked = tokens.filter(token => token.is_marked_in(text))
   if not marked.is_empty() {
+    if has_marked_range(text, tokens) { fail Problem.letter_range }
     if is_half_marked(text, tokens, option_count) { fail Problem.half_marked }
     return cut_at(text, marked)
   }
@@ -187,6 +188,34 @@ fn may_hold_reference(text: Str, tokens: [Token], option_count: Size) -> Bool {
   false
 }
 
+// What may stand between the ends of a range, once spaces and nouns are left out.
+const range_signs: List<Text> = [
+  "through", "thru", "to", "throughto", "upto", "-", "--", "–", "—", "…", "..", "...",
+]
+
+// True of "@A through @C". A shuffle scatters the options in between, so no letters could mend it.
+fn has_marked_range(text: Str, tokens: [Token]) -> Bool {
+  var previous: Token? = none, gap = ""
+  for word in skimmed(tokens) {
+    if word.is_letter() {
+      if previous is some(first)
+          and range_signs.has(gap)
+          and (first.is_marked_in(text) or word.is_marked_in(text))
+          and first.is_label_in(text)
+          and word.is_label_in(text) {
+        return true
+      }
+
+      previous = word
+      gap.clear()
+    } else if word.role is not :noun {
+      gap.add(word.text.lower_ascii())
+    }
+  }
+
+  false
+}
+
 // True if an option with marks seems to lack one, as "both @A and C" does. A letter with a word of
 // its own before it, as in "vitamin A and @C", needs none.
 fn is_half_marked(text: Str, tokens: [Token], option_count: Size) -> Bool {
@@ -293,8 +322,10 @@ fn Token.is_letter(self) -> Bool { @role is :letter(_) }
 
 fn Token.is_capital(self) -> Bool { @text.bytes is ['A'..='Z'] }
 
-// True of "A" and "(a)", which are written as an option's letter usually is.
-fn Token.is_label_in(self, text: Str) -> Bool { @is_capital() or text.get(@at + 1) == ')' }
+// True of "A", "(a)" and "@a", which are written as an option's letter usually is.
+fn Token.is_label_in(self, text: Str) -> Bool {
+  @is_capital() or text.get(@at + 1) == ')' or @is_marked_in(text)
+}
 
 fn Token.is_word(self, word: Str) -> Bool { @text.equals_no_case_ascii(word) }
 

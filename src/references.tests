@@ -245,7 +245,9 @@ test "a letter that has a word of its own may stand beside a marked one" {
   expect named_by(text) == [1]
 }
 
-test "a range is refused even when it's marked" { expect named_by("@A through @C") is none }
+test "a range is refused even when it's marked" {
+  expect read("@A through @C", 5) fails :letter_range
+}
 
 // The options inside a range aren't written, so no new letters at its ends could follow them.
 test "no range is accepted, whichever of its ends are marked" {
