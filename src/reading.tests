@@ -122,3 +122,16 @@ test "none of the above has to be pinned" {
   expect section_of("{start}LAST OPTION None of the above".lines()).questions()[0].movable == 1
   expect section_of("{start}LITERAL OPTION The above map".lines()).questions()[0].movable == 2
 }
+
+test "other ways to say all of the above have to be pinned too" {
+  text = each("All of the options above", "None of the preceding", "All of the\u{a0}above")
+  expect section_of(["QUESTION 1 q", "OPTION x", "ANSWER {text}"]) fails Mistake {
+    line: 3,
+    problem: :unpinned_above,
+  }
+}
+
+test "the end of a word isn't taken for the start of the above" {
+  expect section_of(["QUESTION 1 q", "OPTION x", "ANSWER Breathe above water"]).question_count()
+    == 1
+}
