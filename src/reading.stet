@@ -1,6 +1,7 @@
 // Builds a section from its lines, or finds a mistake in them.
 import ./exam { Group, Letter, Question, Section, Wording }
 import ./mistake { Mistake, Problem }
+import ./places
 import ./protocol { Content, WrittenOption }
 import ./references
 
@@ -210,7 +211,7 @@ fn read_wording(option: WrittenOption, option_count: Size, labels: Set<Text>) ->
   claim if succeeds { is_wording_from(result, option) }
 
   if option.is_literal { return Wording { texts: [option.text] } }
-  if not option.is_last and references.depends_on_place(option.text) { fail Problem.unpinned_above }
+  if not option.is_last and places.depends_on_place(option.text) { fail Problem.unpinned_above }
   references.read(option.text, option_count, labels)
 }
 

@@ -78,12 +78,6 @@ pub fn labels_in(text: Str) -> List<Text> {
 // True of a text such as "both A and C", whatever its question is.
 pub fn looks_like_reference(text: Str) -> Bool { is_plain_reference(tokenize(text)) }
 
-// True of an option such as "none of the above", which means something else if it moves.
-pub fn depends_on_place(text: Str) -> Bool {
-  lower = text.lower_ascii()
-  ["the above", "all of above", "none of above"].any(phrase => lower.contains(phrase))
-}
-
 // Cuts the text at each of these tokens that's a letter.
 fn cut_at(text: Str, cuts: [Token]) -> Wording {
   proved require every token in cuts { token.is_in(text) }

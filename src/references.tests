@@ -267,43 +267,3 @@ test "marked letters may be joined in other ways" {
   text = each("@A + @C", "@A/@C", "@A minus @C", "@A is close to @C", "@A. @C", "@A - and not @C")
   expect named_by(text) == [0, 2]
 }
-
-test "any way of speaking of the options above or below depends on its place" {
-  amount = each("All", "NONE", "Both", "neither", "Any", "Two")
-  ending = each("", ".", " are correct", " except B")
-  var phrases: List<Text> = ["of above", "of these above", "of those listed below"]
-  for place in ["above", "below", "preceding", "previous", "foregoing", "following"] {
-    phrases.extend(["of the {place}", "the {place} statements", "{place} answers"])
-  }
-
-  for place in ["above", "below", "listed above", "given below"] {
-    phrases.extend(["of the options {place}", "the choices {place}", "statements {place}"])
-  }
-
-  for phrase in phrases {
-    for space in [" ", "  ", "\t", "\u{a0}"] {
-      expect depends_on_place("{amount} {phrase}{ending}".replace(" ", space))
-    }
-  }
-
-  expect depends_on_place("{each("All", "None", "Both")} above{ending}")
-}
-
-test "other things may be above, below or previous" {
-  expect not depends_on_place(
-    each(
-      "Above",
-      "Above the clouds",
-      "Both above and below",
-      "Neither above nor below",
-      "Bathe above the knee",
-      "All above 50 kg",
-      "None below the equator",
-      "Temperatures of below zero",
-      "The previous year",
-      "The following day",
-      "A choice following surgery",
-      "All of these",
-    )
-  )
-}
