@@ -57,3 +57,8 @@ test "letters aren't sorted where that would change what an option says" {
   expect orders(lines, 2)
     == ["y;z;x;(C, A) or B;C, and A is false", "z;y;x;(C, B) or A;C, and B is false"]
 }
+
+test "a letter stays with the words that share its parentheses" {
+  lines: List<Str> = ["ANSWER x;", "OPTION y;", "LAST OPTION A or (B is false)"]
+  expect orders(lines, 1) == ["y;x;B or (A is false)"]
+}
