@@ -267,3 +267,22 @@ test "marked letters may be joined in other ways" {
   text = each("@A + @C", "@A/@C", "@A minus @C", "@A is close to @C", "@A. @C", "@A - and not @C")
   expect named_by(text) == [0, 2]
 }
+
+test "no list has parentheses around a part of it that's more than one letter" {
+  words = each("only A or B is false", "either A, B or C only", "A and B only").words().list()
+  for start in 0..words.size {
+    for end in start + 2..=words.size {
+      (before, inside, after) = (words[..start], words[start..end], words[end..])
+      wording = read("{before.join(" ")} ({inside.join(" ")}) {after.join(" ")}", 5)
+      enclosed = inside.count(word => word is "A" | "A," | "B" | "C")
+      if 0 < enclosed < wording.letters.size { expect not wording.is_list }
+    }
+  }
+}
+
+test "parentheses around one letter, all of them or none leave a list as it is" {
+  expect read(
+    each("A and (B)", "(both A and B)", "A and B (only)", "(a) or (b) is false"),
+    5,
+  ).is_list
+}
