@@ -20,7 +20,7 @@
 - Where questions have the same number of movable options and no pinned answer, each of those letters is the answer equally often, to within one, in each section and on the whole paper. Otherwise a section's other questions make up the difference as far as they can.
 - Versions avoid having the same letter at the same question number, but an even spread comes first. So on a very short exam they may still agree.
 - Asking for more versions leaves the first ones as they were. Changing one section doesn't reorder another's questions, though it may reorder their options.
-- A rewritten letter is a capital. A plain list of letters is put back in alphabetical order, but letters marked with `@` keep theirs, as do those of "(A, B) or C" and "A, and B is false".
+- A rewritten letter is a capital. A plain list of letters is put back in alphabetical order, but letters marked with `@` keep theirs, as do those of "(A, B) or C", "A or (B is false)" and "A, and B is false".
 - Once an option has a letter marked with `@`, its unmarked letters are left alone, unless it seems to lack a mark, as "both @A and C" does. That's refused, and "vitamin A and @C" isn't. An `@` that's joined to the word before it, as in `a@b.com`, isn't a mark.
 - An option that names others is shuffled like any other unless it's pinned. It can't name itself, or a later option that also names others.
 - Only options are rewritten. A question or a passage that says "see question 3" is printed as it is.

@@ -61,7 +61,8 @@ pub fn read(text: Str, option_count: Size, labels: Set<Text> = Set()) -> Wording
     }
 
     wording = cut_at(text, tokens)
-    return Wording { ..wording, is_list: is_list(tokens) and not is_grouped(wording) }
+    is_set_apart = is_grouped(wording) or has_aside(text, wording.letters.size)
+    return Wording { ..wording, is_list: is_list(tokens) and not is_set_apart }
   }
 
   if may_hold_reference(text, tokens, option_count) { fail Problem.unclear_reference }
@@ -153,6 +154,14 @@ fn is_grouped(wording: Wording) -> Bool {
 
   gaps = wording.texts[1..wording.letters.size]
   gaps.any(gap => gap.has('(') != gaps[0].has('(') or gap.has(')') != gaps[0].has(')'))
+}
+
+// True if parentheses give some of the letters words of their own, as in "A or (B is false)".
+fn has_aside(text: Str, letter_count: Size) -> Bool {
+  text.split('(').list()[1..].any(opened => {
+    inside = tokenize(opened.cut(')').0)
+    inside.size > 1 and 0 < inside.count(token => token.is_letter()) < letter_count
+  })
 }
 
 // True if letters are used as a reference would use them, though among other words.
