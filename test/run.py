@@ -7,6 +7,7 @@ from concurrent.futures import ThreadPoolExecutor
 
 PORT = int(os.environ["PORT"])
 MAX_EXAM_SIZE = 256 << 10
+MAX_LINE_SIZE = 16 << 10
 SHORT_QUESTION = "QUESTION 1 q\nANSWER x\nOPTION y\n"
 
 
@@ -22,6 +23,9 @@ def check_end_of_input():
     text = "EXAM 1 1 Quiz\nSECTION s\nQUESTION 1 q\nANSWER x\nOPTION y\nEND SECTION\n"
     assert ask(text)[-1] == "ERR unfinished line 7: the input ended before FINISH"
     assert ask(text + "FINISH")[-2:] == ["TOTAL 1", "DONE"]
+    assert ask(text + "FINISH\r")[-2:] == ["TOTAL 1", "DONE"]
+    too_long = "FINISH".ljust(MAX_LINE_SIZE) + "x"
+    assert ask(text + too_long)[-1] == "ERR long_line line 7: a line may have at most 16 KiB"
 
 
 def check_largest(question, versions=26, start=""):
