@@ -28,6 +28,17 @@ def check_end_of_input():
     assert ask(text + too_long)[-1] == "ERR long_line line 7: a line may have at most 16 KiB"
 
 
+def check_last_line_ending():
+    """A line means the same whether its ending arrives whole, in part or not at all."""
+    text = f"EXAM 1 1 Quiz\nSECTION s\n{SHORT_QUESTION}END SECTION\n"
+    for start in ["FINISH", "# note", "SECTION t", "HELO", "FINISH\rx"]:
+        for size in [0, MAX_LINE_SIZE - 1, MAX_LINE_SIZE, MAX_LINE_SIZE + 1, MAX_LINE_SIZE + 2]:
+            line = start.ljust(size)
+            expected = ask(text + line + "\n")
+            for ending in ["\r\n", "\r", ""]:
+                assert ask(text + line + ending) == expected, (start, size, ending)
+
+
 def check_largest(question, versions=26, start=""):
     """Fills an exam with copies of one question, and expects all of them in every version."""
     head = f"EXAM {versions} 1 Large\nSECTION s\n{start}"
@@ -65,6 +76,7 @@ server = subprocess.Popen(
 try:
     assert server.stdout.readline().startswith(b"listening on")
     check_end_of_input()
+    check_last_line_ending()
     check_largest_shapes()
     check_many_teachers()
     server.terminate()
