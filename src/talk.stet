@@ -51,7 +51,12 @@ fn read_line(edit connection: listener.Connection) -> List<u8> {
     if reason is not :closed { fail reason }
     if connection.buffered_size() == 0 { fail Problem.unfinished }
 
-    connection.read_some(max_line_size)  // A file's last line may have no line ending.
+    // A file's last line may have no line ending, or only the first half of one.
+    rest = connection.read_some(max_line_size + 2)
+    line = rest.strip_suffix("\r") else rest[..]
+    if line.size > max_line_size { fail Problem.long_line }
+
+    copy line
   }
 }
 
