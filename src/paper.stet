@@ -43,6 +43,7 @@ pub fn Paper.key(self) -> List<Letter> {
 // Makes the next version, given the keys of all those before it.
 pub fn deal(source: Exam, earlier_keys: [List<Letter>]) -> Paper {
   proved require every key in earlier_keys { key.size == source.size() }
+  claim result.version == earlier_keys.size + 1 and result.title == source.heading.title
   claim result.key().size == source.size()
   claim result.parts.size == source.sections.size
   claim every at, section in source.sections { result.parts[at].is_version_of(section) }

@@ -25,6 +25,10 @@ pub type Command =
 
 // Returns none for a blank line or a comment.
 pub fn parse(bytes: [u8]) -> Command? fails Problem {
+  claim if succeeds and result is some(:content(:option(option))) {
+    bytes.utf8() is some(whole) and option.has_marks_of(whole.trim_prefix("\u{feff}").trim())
+  }
+
   decoded = bytes.utf8() else fail Problem.bad_text
   if decoded.split('\t').any(part => part.has_controls()) { fail Problem.bad_text }
 
@@ -85,9 +89,7 @@ fn parse_question(text: Str) -> Content {
 
 // Reads `[LAST] [LITERAL] OPTION text`, or the same with ANSWER.
 fn parse_option(line: Str) -> WrittenOption {
-  claim if succeeds { result.is_answer == has_mark(line, "ANSWER") }
-  claim if succeeds { result.is_last == has_mark(line, "LAST") }
-  claim if succeeds { result.is_literal == has_mark(line, "LITERAL") }
+  claim if succeeds { result.has_marks_of(line) }
 
   var text = line, is_last = false, is_literal = false
   loop {
@@ -110,6 +112,12 @@ fn parse_option(line: Str) -> WrittenOption {
 
     text = rest
   }
+}
+
+spec fn WrittenOption.has_marks_of(self, line: [u8]) -> Bool {
+  @is_answer == has_mark(line, "ANSWER")
+    and @is_last == has_mark(line, "LAST")
+    and @is_literal == has_mark(line, "LITERAL")
 }
 
 // Whether the line has this word before the option's text. So "OPTION LAST ANSWER" is a wrong
