@@ -30,11 +30,13 @@ A connection carries one exam, as lines of UTF-8. Blank lines, and lines that be
 A line may have 16 KiB, and an exam 500 sections and 256 KiB.
 
 ### Options that name other options
-- An option that only names others is rewritten for you, as are "both A and C", "neither (a) nor (b)" and "B but not D".
-- In any other wording, put `@` before each such letter, as in `@A, but only in winter`.
-- Other letters are left alone, as in "Vitamin C".
-- A doubtful option is refused until you add `@` or `LITERAL`. "Vitamins A and C" is one, and so is "both A and B" in a question about points A and B.
-- "All of the above" and the like are refused unless they're `LAST` or `LITERAL`.
+- An option that only names others in plain words is rewritten for you, as are "both A and C", "neither (a) nor (b)" and "B but not D".
+- In any other wording, put `@` right before each such letter, as in `@A, but only in winter` or `(@a) as well as (@c)`.
+- Other letters are left alone, as in "Vitamin C". So is a reference that the server doesn't notice, such as "larger than B", "a-c" or one that isn't in English, and it's then wrong on the papers.
+- A doubtful option is refused until you add `@` or `LITERAL`. "Vitamins A and C" is one, as are "both 'A' and 'C'", "(a), (c)" and "B is a correct answer". So is "both A and B" in a question about points A and B.
+- `Both @A and C` is refused for its missing mark, and `@A through @C` because a range can't be shuffled. Name each option instead.
+- "All of the above" and the like are refused unless they're `LAST` or `LITERAL`. `LAST` keeps the same options above it but not their order, so name "the previous option" or "the first two" by letter.
+- Letters in a question or a passage are never rewritten.
 
 ## What comes back
 | Reply | When |
@@ -89,22 +91,23 @@ These hold for any exam and any seed.
 - Every answer has a letter to go to, and the one that's chosen is one that it may move to.
 
 **Printing it** (src/printing.stet)
-- The text is exactly that version: its questions numbered from 1, each passage right before its questions, each option after its letter, and then the key and the total.
+- The text is exactly that version: its number and your title, its questions numbered from 1, each passage right before its questions, each option after its letter, and then the key and the total.
 - A printed option has its own words, with those new letters in them.
 - Each `KEY` line has the letter of the answer to the question that's printed with that number.
 
 ### Where the proofs stop
 - They say what an accepted exam gives, and not that a valid exam is accepted.
 - They begin at a line that's been split into its command, numbers and text, and end at a version's text, before it's sent. They don't cover how src/talk.stet passes one step's result to the next, or how many versions it sends. They take on trust how a number of points is written out.
-- They don't say which letters in an option are references, or which references are a plain list. Both are judged from English wording.
+- They don't say which letters in an option are references, or which references are a plain list. Nor do they say which options speak of those above them. All three are judged from English wording.
 - They don't say that anything is shuffled, how the answers are spread, or that a later release gives the same papers.
 - They're about calls that return, and they rely on Stet's libraries. That counts and totals don't overflow, which the limit on an exam's size rules out, is checked at run time. So are the places where an option's text is cut, and that a question's letters are all among its options. A failed check would end that connection without `DONE`.
 
 ### What's only tested
-What the proofs leave out is only tested, as are the limits and the replies to mistakes. The `BYE` from a busy server isn't tested.
+What the proofs leave out is only tested, as are the limits and the replies to mistakes.
 - src/audit.tests checks the seven rules in NOTES.md on the server's replies to generated exams, from the text alone. They have 1 to 26 versions, `REDO`, `LITERAL` and `MORE`, and options that name later options or ones that name others.
+- src/references.tests and src/places.tests try many spellings of a reference, and of "all of the above". Each has to be rewritten or refused.
 - src/main.tests fixes every version of three exams, letter for letter, so that a release that changed them would fail. They are the example, test/golden/mixed.txt and a long one.
 - test/run.py sends the largest exams, and many at once, to the built server.
 
 ## The code
-In src/, **talk** handles a connection, **protocol** parses a line, and **session** collects the sections. **reading** and **references** turn a section's lines into the types of **exam**, and **mistake** lists what they may refuse. **paper** makes a version, with **spreading** to choose each answer's letter and **item** to order the options. **printing** writes it out.
+In src/, **talk** handles a connection, **protocol** parses a line, and **session** collects the sections. **reading**, **references** and **places** turn a section's lines into the types of **exam**, and **mistake** lists what they may refuse. **paper** makes a version, with **spreading** to choose each answer's letter and **item** to order the options. **printing** writes it out.
