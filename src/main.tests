@@ -129,6 +129,75 @@ test "any exam's papers keep the rules, and come out the same a second time" (pl
   })
 }
 
+const heading = "EXAM 3 11 T\n"
+const animals = "QUESTION 1 Which?\nOPTION whale\nOPTION shark\nOPTION bat\n"
+const accepted = "OK section 1 questions 1 points 1\n"
+
+// Begins an exam on the connection, and returns the reply to its first section, from line 3 on.
+fn send_section(connection: Str, body: Str) -> Text {
+  expect send(connection, heading) == "OK exam versions 3\n"
+  send(connection, "SECTION s\n{body}END SECTION\n")
+}
+
+test "she's told of letters that were taken for references, and can put them right" with scenarios {
+  start = "QUESTION 1 Which hepatitis viruses have a vaccine?\nOPTION None\nOPTION All\n"
+  with_server(() => {
+    expect send_section("a", "{start}ANSWER A and B\nOPTION C only\n")
+      == "CHECK section 1 line 6 rewritten: A and B\n"
+        + "CHECK section 1 line 7 rewritten: C only\n{accepted}"
+
+    mended = "{start}LITERAL ANSWER A and B\nLITERAL OPTION C only\n"
+    expect send("a", "REDO 1 s\n{mended}END SECTION\n") == accepted
+    papers = send_last("a", "FINISH\n").split_text("VERSION ")
+    expect papers.size == 4 and papers[0] == ""
+    for printed in papers[1..] {
+      key = printed.cut_text("KEY 1 ").1 else panic("no key")
+      expect printed.contains("OPTION {key[..1]} A and B\n") and printed.contains(" C only\n")
+    }
+  })
+}
+
+test "she's told of a lone letter that was kept" with scenarios {
+  with_server(() => {
+    for text in [
+      "A followed by C",
+      "larger than B",
+      "larger than A",
+      "a-c",
+      "A y C",
+      "Vitamin C",
+      "vitamin B and @C",
+    ] {
+      expect send_section(text, "{animals}ANSWER {text}\n")
+        == "CHECK section 1 line 7 kept: {text}\n{accepted}"
+    }
+  })
+}
+
+test "marks, articles and letters that can't name an option need no check" with scenarios {
+  with_server(() => {
+    for text in ["@A followed by @C", "A mammal", "Half a whale", "Vitamin E", "B12", "Bébé"] {
+      expect send_section(text, "{animals}ANSWER {text}\n") == accepted
+    }
+  })
+}
+
+test "a pinned option is checked, even if nothing can move" with scenarios {
+  with_server(() => {
+    expect send_section("a", "{animals.replace("OPTION", "LAST OPTION")}LAST ANSWER Both A and C\n")
+      == "CHECK section 1 line 7 rewritten: Both A and C\n{accepted}"
+  })
+}
+
+test "a refused section gets only its REFUSED line" with scenarios {
+  with_server(() => {
+    expect send_section("a", "{animals}OPTION Both A and C\n")
+      == "REFUSED section 1 no_answer line 3: this question has no ANSWER\n"
+    expect send_section("b", "{animals}ANSWER Both A and C\n{animals}")
+      == "REFUSED section 1 no_answer line 8: this question has no ANSWER\n"
+  })
+}
+
 // Nothing is saved, so a teacher gets a lost key back by sending the same exam and seed again,
 // perhaps to a later release. If one of the next three tests fails, the key that she gets would no
 // longer fit the papers that she handed out. So mend the code, and not the expected reply.
