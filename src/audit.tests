@@ -27,12 +27,13 @@ pub type Delivery = direct | after_accepted | after_refused
 // An option that goes among the plain facts. `first` and `second` choose the options that it names.
 pub data PhrasePlan { phrase: Phrase, place: u8, first: u8, second: u8 }
 
-pub table Phrase | written: Str       | printed: Str     | is_literal: Bool {
-  both           | "both % and %"     | "both % and %"   | false
-  but_not        | "% but not %"      | "% but not %"    | false
-  marked         | "first @% then @%" | "first % then %" | false
-  literal        | "either b or a"    | "either b or a"  | true
-  literal_mark   | "not @A"           | "not @A"         | true
+pub table Phrase | written: Str        | printed: Str       | is_literal: Bool | guess: Str? {
+  both           | "both % and %"      | "both % and %"     | false            | "rewritten"
+  but_not        | "% but not %"       | "% but not %"      | false            | "rewritten"
+  marked         | "first @% then @%"  | "first % then %"   | false            | none
+  lone_letter    | "vitamin b with @%" | "vitamin b with %" | false            | "kept"
+  literal        | "either b or a"     | "either b or a"    | true             | none
+  literal_mark   | "not @A"            | "not @A"           | true             | none
 }
 
 // A question's first line is unique, and an option is known by its meaning (see `meaning`).
@@ -49,12 +50,19 @@ data Expected { asked: Asked, answer: Size, pinned: Size }
 pub data Sample {
   text: Text,
   versions: Versions,
-  receipts: List<Text>,  // the replies that come before the papers, without advice or line numbers
+  // the replies that come before the papers, with each REFUSED cut at its code
+  receipts: List<Text>,
   questions: List<Expected>,
   quarters: Int,
 }
 
-data Draft { delivery: Delivery, body: Text = "", questions: Size = 0, quarters: Int = 0 }
+data Draft {
+  delivery: Delivery,
+  body: Text = "",
+  questions: Size = 0,
+  quarters: Int = 0,
+  guesses: List<(Size, Text)> = [],  // each with the number of its line in the body
+}
 
 const alphabet = "ABCDEFGHIJKLMNOPQRSTUVWXYZ"
 const more_lines: List<Text> = ["ANSWER no", "", "  END SECTION", "# kept"]
@@ -91,6 +99,9 @@ pub fn write(exam: ExamPlan) -> Sample {
       if at >= choices.size - pinned { draft.body.add("LAST ") }
       if choice.is_literal { draft.body.add("LITERAL ") }
       draft.body.add("{if at == answer { "ANSWER" } else { "OPTION" }} {choice.written}\n")
+      if choice.guess is some(guess) {
+        draft.guesses.push((draft.body.count("\n"), "{guess}: {choice.written}"))
+      }
     }
 
     options = choices.map(choice => choice.printed)
@@ -108,35 +119,38 @@ pub fn write(exam: ExamPlan) -> Sample {
   }
 }
 
-// Returns the text of all the sections, and the reply to each. The REDOs come last, and backward.
+// Returns the text of all the sections, and the replies to each. The REDOs come last, and backward.
 fn deliver(drafts: [Draft]) -> (Text, List<Text>) {
   var text = "", receipts = List<Text>()
   for index, draft in drafts {
     number = index + 1
-    (section, receipt) = match draft.delivery {
-      :direct => ("s{number}\n{draft.body}", draft.receipt(number))
+    (section, replies): (Text, List<Text>) = match draft.delivery {
+      :direct => ("s{number}\n{draft.body}", draft.receipts(number, text))
       :after_accepted => (
         Text("old\nPASSAGE old\nQUESTION 7 old\nANSWER x\nOPTION y\n"),
-        "OK section {number} questions 1 points 7",
+        ["OK section {number} questions 1 points 7"],
       )
-      :after_refused => ("old\n{draft.body}OPTON x\n", "REFUSED section {number} unknown_command")
+      :after_refused => ("old\n{draft.body}OPTON x\n", ["REFUSED section {number} unknown_command"])
     }
 
     text.add("SECTION {section}END SECTION\n")
-    receipts.push(receipt)
+    receipts.extend(replies)
   }
 
   for index, draft in reverse drafts {
     if draft.delivery is :direct { continue }
+    receipts.extend(draft.receipts(index + 1, text))
     text.add("REDO {index + 1} s{index + 1}\n{draft.body}END SECTION\n")
-    receipts.push(draft.receipt(index + 1))
   }
 
   (text, receipts)
 }
 
-fn Draft.receipt(self, number: Int) -> Text {
-  "OK section {number} questions {@questions} points {points_of(@quarters)}"
+// `earlier` is all that's sent between the EXAM line and this section.
+fn Draft.receipts(self, number: Int, earlier: Str) -> List<Text> {
+  start = earlier.count("\n") + 2
+  @guesses.map(((line, guess)) => "CHECK section {number} line {start + line} {guess}")
+    + ["OK section {number} questions {@questions} points {points_of(@quarters)}"]
 }
 
 fn with_more(first: Text, count: Few) -> List<Text> { [first] + more_lines[..count] }
@@ -144,7 +158,7 @@ fn with_more(first: Text, count: Few) -> List<Text> { [first] + more_lines[..cou
 fn points_of(quarters: Int) -> Text { "{quarters / 4}{["", ".25", ".5", ".75"][quarters % 4]}" }
 
 // An option as she writes it, and as it would be printed if nothing moved.
-data Choice { written: Text, printed: Text, is_literal: Bool = false }
+data Choice { written: Text, printed: Text, is_literal: Bool = false, guess: Text? = none }
 
 fn QuestionPlan.choices(self) -> List<Choice> {
   var slots = List<PhrasePlan?>.filled(2 + @extra_facts, none)  // A plain fact is none.
@@ -170,6 +184,7 @@ fn QuestionPlan.choices(self) -> List<Choice> {
       written: fill_in(phrase.written, named),
       printed: fill_in(phrase.printed, named),
       is_literal: phrase.is_literal,
+      guess: phrase.guess,
     })
 
     if not phrase.is_literal and nameable.size < limit { nameable.insert(0, at) }
@@ -245,7 +260,11 @@ fn read_version(lines: [Str]) -> Printed {
 
 pub fn Sample.check(self, reply: Str) {
   papers = (reply.strip_suffix("DONE\n") else panic("no papers: {reply}")).split_text("VERSION ")
-  expect papers[0].lines().map(line => Text(line.cut_text(" line ").0)) == @receipts
+  receipts = papers[0].lines().map(line => {
+    Text(if line.starts_with("REFUSED") { line.cut_text(" line ").0 } else { line })
+  })
+
+  expect receipts == @receipts
   expect papers.size == 1 + @versions
   passages = Set.of(@questions.filter_map(wanted => wanted.asked.passage))
   for index, text in papers[1..] {
