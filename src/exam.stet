@@ -11,12 +11,17 @@ pub type Letter = Int where 0 <= it < max_options
 
 pub type Points = Decimal(2)
 
+// What was done with an option's unmarked letters, which the teacher may not have meant. Its name
+// is its word on the wire.
+pub type Guess = rewritten | kept
+
 // An option's text, cut at each letter that names another option. So "both A and C" has the texts
 // "both ", " and " and "", and the letters 0 and 2.
 pub data Wording {
   texts: List<Text>,
   letters: List<Letter> = [],
   is_list: Bool = false,  // whether it means the same with its letters in any order
+  guess: Guess? = none,
 } where texts.size == letters.size + 1
 
 pub fn Wording.with_letters(self, letters: [Letter]) -> Text {

@@ -216,7 +216,16 @@ test "the example's four versions never change" with scenarios {
 
 test "26 versions with passages, pins, references and a REDO never change" with scenarios {
   with_server(() => {
-    expect digest(send_last("a", mixed_exam.utf8_lossy()))
+    checks = """
+      CHECK section 2 line 15 rewritten: A, C and D
+      CHECK section 2 line 16 rewritten: (c) but not (a)
+      CHECK section 2 line 18 rewritten: Same as option C
+      CHECK section 2 line 22 rewritten: Neither A nor D
+
+      """
+    reply = send_last("a", mixed_exam.utf8_lossy())
+    expect reply.contains("{checks}OK section 2 ")
+    expect digest(reply.replace_first(checks, ""))
       == "9f2aed9b519b996f0cd7e97311aa9a275deaf34e751f67fc2952b619d5a0f331"
   })
 }

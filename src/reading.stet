@@ -1,5 +1,5 @@
 // Builds a section from its lines, or finds a mistake in them.
-import ./exam { Group, Letter, Question, Section, Wording }
+import ./exam { Group, Guess, Letter, Question, Section, Wording }
 import ./mistake { Mistake, Problem }
 import ./places
 import ./protocol { Content, WrittenOption }
@@ -8,6 +8,9 @@ import ./references
 pub data Line { number: Int, content: Content }
 
 data OptionLine { number: Int, option: WrittenOption }
+
+// An option that the teacher should look at, with its text as she wrote it.
+pub data Check { line: Int, guess: Guess, text: Text }
 
 type Reader { rest: [Line], question_count: Size = 0 }
 
@@ -48,6 +51,25 @@ pub fn read_section(title: Str, line: Int, lines: [Line]) -> Section fails Mista
   }
 
   Section { title, groups }
+}
+
+// Returns the guesses that were made in reading this section from these lines, in their order.
+pub fn checks_in(section: Section, lines: [Line]) -> List<Check> {
+  options = option_lines(lines)
+  var checks = List<Check>()
+  for at, wording in section.questions().flat_map(question => question.options) {
+    guess = wording.guess else continue
+    checks.push(Check { line: options[at].number, guess, text: options[at].option.text })
+  }
+
+  checks
+}
+
+fn option_lines(lines: [Line]) -> List<OptionLine> {
+  lines.filter_map(line => {
+    :option(option) = line.content else return none
+    OptionLine { number: line.number, option }
+  })
 }
 
 // A passage takes the questions up to END PASSAGE, the next passage or the end of the section.

@@ -1,7 +1,8 @@
 // Finds the letters in an option's text that name other options. A wrong guess either way would
-// spoil the key, so a doubtful option is refused until the teacher marks it.
+// spoil the key, so a doubtful option is refused until the teacher marks it, and any other guess is
+// noted for her to check.
 import unicode
-import ./exam { Letter, Wording }
+import ./exam { Guess, Letter, Wording }
 import ./mistake { Problem }
 
 // A word, or one character of punctuation. `at` is its offset in bytes.
@@ -50,7 +51,11 @@ pub fn read(text: Str, option_count: Size, labels: Set<Text> = Set()) -> Wording
   if not marked.is_empty() {
     if has_marked_range(text, tokens) { fail Problem.letter_range }
     if is_half_marked(text, tokens, option_count) { fail Problem.half_marked }
-    return cut_at(text, marked)
+
+    // An @ isn't her mark in "josé@b.com", even if the accent is a character of its own.
+    is_sure = marked.all(token => not adjoins_accent(text, token.at - 1, token.at + 1))
+    guess: Guess? = if is_sure { guess_at_rest(text, tokens, option_count) } else { :rewritten }
+    return Wording { ..cut_at(text, marked), guess }
   }
 
   // Letters such as those of "X or Y" and "I only" aren't any option's.
@@ -62,11 +67,35 @@ pub fn read(text: Str, option_count: Size, labels: Set<Text> = Set()) -> Wording
 
     wording = cut_at(text, tokens)
     is_set_apart = is_grouped(wording) or has_aside(text, wording.letters.size)
-    return Wording { ..wording, is_list: is_list(tokens) and not is_set_apart }
+    return Wording { ..wording, is_list: is_list(tokens) and not is_set_apart, guess: :rewritten }
   }
 
   if may_hold_reference(text, tokens, option_count) { fail Problem.unclear_reference }
-  Wording { texts: [text] }
+  Wording { texts: [text], guess: guess_at_rest(text, tokens, option_count) }
+}
+
+// Leaving the unmarked letters alone is a guess too, if one of them could name an option.
+fn guess_at_rest(text: Str, tokens: [Token], option_count: Size) -> Guess? {
+  has_lone_letter = tokens.any(token => {
+    token.names_one_of(option_count)
+      and not token.is_marked_in(text)
+      and not adjoins_accent(text, token.at, token.at + 1)
+      and not (token.is_word("a") and text[token.at + 1..].chars.first()?.is_space() == true)
+  })
+
+  if has_lone_letter { :kept } else { none }
+}
+
+// True if accents that were sent apart from their letters make text[start..end] part of a word, as
+// each letter of "ça" is. A token ends at such an accent.
+fn adjoins_accent(text: Str, start: Int, end: Int) -> Bool {
+  before = unicode.split_suffix_where(text[..start], is_accent).0
+  not unicode.split_suffix_where(before, is_in_word).1.is_empty()
+    or (text[end..].chars.first() is some(next) and is_accent(next))
+}
+
+fn is_accent(c: Char) -> Bool {
+  unicode.category(c) is :nonspacing_mark | :spacing_mark and not unicode.is_default_ignorable(c)
 }
 
 // Returns the letters that stand alone in a text, as in "points A and B".

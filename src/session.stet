@@ -121,8 +121,13 @@ fn Session.end_section(edit self) -> Text {
   open = @open.take() else panic("a section is open")
   number = open.index + 1
   section = open.read() catch found { return "REFUSED section {number} {found.describe()}\n" }
+  var reply = ""
+  for check in reading.checks_in(section, open.lines) {
+    reply.add("CHECK section {number} line {check.line} {check.guess.name}: {check.text}\n")
+  }
+
   points = exam.format_points(section.points())
-  reply = "OK section {number} questions {section.question_count()} points {points}\n"
+  reply.add("OK section {number} questions {section.question_count()} points {points}\n")
   @sections[open.index] = section
   reply
 }

@@ -1,4 +1,5 @@
 OK exam versions 4
+CHECK section 1 line 8 rewritten: Both A and C
 OK section 1 questions 3 points 4.5
 OK section 2 questions 1 points 1
 VERSION 1 Life science quiz
