@@ -5,7 +5,7 @@ import ./mistake { Mistake, Problem }
 import ./protocol { Command }
 import ./reading
 
-const max_exam_size = 256 << 10  // about a hundred printed pages
+pub const max_exam_size = 256 << 10  // about a hundred printed pages
 const max_sections = 500
 
 pub type Session {

@@ -13,6 +13,9 @@ import ./session { Session }
 
 const max_line_size = 16 << 10
 
+// A client may send its whole exam before it reads any reply, with two bytes for each line ending.
+const max_unread_size = 2 * session.max_exam_size
+
 // The costliest exam that fits is all references, and takes about half of this (see test/run.py).
 const max_memory = 48 << 20
 
@@ -39,7 +42,7 @@ fn receive_exam(edit connection: listener.Connection) -> Exam {
     line = read_line(edit connection) catch Problem(problem) { fail current.mistake_ahead(problem) }
     match current.receive(line) {
       :silence => {}
-      :reply(text) => connection.send(text)
+      :reply(text) => connection.send_while_reading(text, max_unread_size)
       :finished(source) => return source
     }
   }

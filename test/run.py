@@ -11,9 +11,14 @@ MAX_LINE_SIZE = 16 << 10
 SHORT_QUESTION = "QUESTION 1 q\nANSWER x\nOPTION y\n"
 
 
-def ask(text):
+def ask(text, buffer_size=None):
     """Sends all of the text before it reads, as a client that pipes in a file does."""
-    with socket.create_connection(("127.0.0.1", PORT), timeout=60) as client:
+    with socket.socket() as client:
+        if buffer_size:
+            client.setsockopt(socket.SOL_SOCKET, socket.SO_SNDBUF, buffer_size)
+            client.setsockopt(socket.SOL_SOCKET, socket.SO_RCVBUF, buffer_size)
+        client.settimeout(60)
+        client.connect(("127.0.0.1", PORT))
         client.sendall(text.encode())
         client.shutdown(socket.SHUT_WR)
         return client.makefile(encoding="utf-8").read().splitlines()
@@ -56,9 +61,21 @@ def check_largest(question, versions=26, start=""):
 def check_largest_shapes():
     check_largest(SHORT_QUESTION)
     check_largest(SHORT_QUESTION + "OPTION z\n" * 24)
+    check_largest(SHORT_QUESTION + "OPTION b\n" * 24)
     check_largest(SHORT_QUESTION + "OPTION A&B\n" * 24)
     check_largest(SHORT_QUESTION + "OPTION " + "A,B," * 2048 + "A or B\n")
     check_largest(SHORT_QUESTION, start="PASSAGE p\n" + "MORE\n" * 50_000)
+
+
+def check_unread_replies():
+    """The CHECK lines fill the network's buffers while the client is still sending its file."""
+    question = "QUESTION 1 q\nANSWER b\n" + "OPTION b\n" * 25
+    section = f"SECTION s\n{question * 50}END SECTION\n"
+    count = MAX_EXAM_SIZE // len(section)
+    text = f"EXAM 1 1 Large\n{section * count}FINISH".replace("\n", "\r\n")
+    reply = ask(text, buffer_size=4096)
+    assert reply[-1] == "DONE", reply[-1]
+    assert sum(line.startswith("CHECK ") for line in reply) == count * 50 * 26
 
 
 def check_many_teachers():
@@ -78,6 +95,7 @@ try:
     check_end_of_input()
     check_last_line_ending()
     check_largest_shapes()
+    check_unread_replies()
     check_many_teachers()
     server.terminate()
     assert server.wait(10) == 0
