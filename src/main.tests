@@ -198,6 +198,16 @@ test "a refused section gets only its REFUSED line" with scenarios {
   })
 }
 
+test "the advice for the previous option says when LAST is right, and what to do otherwise"
+    with scenarios {
+  with_server(() => {
+    reply = send_section("a", "{animals}ANSWER The previous option\n")
+    advice = reply.strip_prefix("REFUSED section 1 unpinned_above line 7: ")
+      else panic("another reply: {reply}")
+    expect advice.contains("LAST") and advice.contains("@")
+  })
+}
+
 // Nothing is saved, so a teacher gets a lost key back by sending the same exam and seed again,
 // perhaps to a later release. If one of the next three tests fails, the key that she gets would no
 // longer fit the papers that she handed out. So mend the code, and not the expected reply.
