@@ -28,7 +28,7 @@ pub table Problem    | advice: Str {
   unclear_reference  | "put @ before each letter that names an option, or mark this LITERAL"
   half_marked        | "put @ before every letter that names an option, and a word such as point before any other"
   letter_range       | "a range can't be shuffled, so name each of its options; if it isn't a range, reword it"
-  unpinned_above     | "this speaks of the options above or below it, so mark it LAST, or else LITERAL"
+  unpinned_above     | "this speaks of the options above or below it; LAST is only right if you mean all of the options above, and otherwise name them by letter with @; if it names none, mark it LITERAL"
 }
 
 pub data Mistake { line: Int, problem: Problem }
