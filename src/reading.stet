@@ -55,9 +55,16 @@ pub fn read_section(title: Str, line: Int, lines: [Line]) -> Section fails Mista
 
 // Returns the guesses that were made in reading this section from these lines, in their order.
 pub fn checks_in(section: Section, lines: [Line]) -> List<Check> {
-  options = option_lines(lines)
+  proved require are_groups_from(section.groups, lines)
+  claim reports_rewriting(result, section, lines)
+
+  proof wordings_of_groups(section.groups, lines)
+  options = lines.filter_map(line => line.as_option())
+  wordings = section.questions().flat_map(question => question.options)
   var checks = List<Check>()
-  for at, wording in section.questions().flat_map(question => question.options) {
+  for at, wording in wordings {
+    invariant every done in 0..at { is_reported(checks, wordings[done], options[done]) }
+
     guess = wording.guess else continue
     checks.push(Check { line: options[at].number, guess, text: options[at].option.text })
   }
@@ -65,11 +72,9 @@ pub fn checks_in(section: Section, lines: [Line]) -> List<Check> {
   checks
 }
 
-fn option_lines(lines: [Line]) -> List<OptionLine> {
-  lines.filter_map(line => {
-    :option(option) = line.content else return none
-    OptionLine { number: line.number, option }
-  })
+fn Line.as_option(self) -> OptionLine? {
+  :option(option) = @content else return none
+  OptionLine { number: @number, option }
 }
 
 // A passage takes the questions up to END PASSAGE, the next passage or the end of the section.
@@ -285,11 +290,37 @@ spec fn is_question_from(question: Question, lines: [Line]) -> Bool {
     }
 }
 
-// An option keeps its words and the letters that it names, and a LITERAL one names none.
+// An option keeps its words and the letters that it names, and a LITERAL one names none. If it
+// names a letter that has no @, that's noted.
 spec fn is_wording_from(wording: Wording, written: WrittenOption) -> Bool {
   references.is_cut_from(wording, written.text)
     and (wording.letters.is_empty() or not written.is_literal)
+    and (references.is_cut_at_marks(wording, written.text) or wording.guess == :rewritten)
 }
+
+// A paper can only change the letters that were cut out of an option. Either she put an @ before
+// each of those, or there's a check with the option's own line number and text.
+pub spec fn reports_rewriting(checks: [Check], section: Section, lines: [Line]) -> Bool {
+  wordings = wordings_in(section.groups)
+  are_wordings_from(wordings, options_among(lines))
+    and every at, written in options_among(lines) { is_reported(checks, wordings[at], written) }
+}
+
+spec fn is_reported(checks: [Check], wording: Wording, written: OptionLine) -> Bool {
+  references.is_cut_at_marks(wording, written.option.text)
+    or checks.has(Check { line: written.number, guess: :rewritten, text: written.option.text })
+}
+
+spec fn are_wordings_from(wordings: [Wording], options: [OptionLine]) -> Bool {
+  wordings.size == options.size
+    and every at, wording in wordings { is_wording_from(wording, options[at].option) }
+}
+
+spec fn wordings_in(groups: [Group]) -> [Wording] {
+  groups.flat_map(group => group.questions).flat_map(question => question.options)
+}
+
+spec fn options_among(lines: [Line]) -> [OptionLine] { lines.filter_map(line => line.as_option()) }
 
 spec fn is_passage_open(groups: [Group], lines: [Line]) -> Bool {
   groups.last() is some(last) and last.passage is not none and not has_end_passage(lines)
@@ -323,3 +354,70 @@ spec fn has_pinned_last(options: [OptionLine]) -> Bool {
 
 // The lines that come before `rest`.
 spec fn taken(lines: [Line], rest: [Line]) -> [Line] { lines[..max(lines.size - rest.size, 0)] }
+
+// These lemmas show that a section's wordings line up with its option lines.
+
+proof fn wordings_of_groups(groups: [Group], lines: [Line]) {
+  require are_groups_from(groups, lines)
+  claim are_wordings_from(wordings_in(groups), options_among(lines))
+
+  last = groups.last() else return
+  start = lines.size - group_size(last) - if has_end_passage(lines) { 1 } else { 0 }
+  wordings_of_groups(groups[..groups.size - 1], lines[..start])
+  wordings_of_group(last, lines[start..])
+  split_options(lines, start)
+}
+
+proof fn wordings_of_group(group: Group, lines: [Line]) {
+  require is_group_from(group, lines)
+  claim are_wordings_from(
+    group.questions.flat_map(question => question.options),
+    options_among(lines),
+  )
+
+  passage = group.passage else return wordings_of_question(group.questions[0], lines)
+  end = group_size(group)
+  wordings_of_questions(group.questions, lines[passage.size..end])
+  split_options(lines, end)
+  split_options(lines[..end], passage.size)
+  no_options(lines[..passage.size])
+  no_options(lines[end..])
+}
+
+proof fn wordings_of_questions(questions: [Question], lines: [Line]) {
+  require are_questions_from(questions, lines)
+  claim are_wordings_from(questions.flat_map(question => question.options), options_among(lines))
+
+  last = questions.last() else return
+  start = lines.size - question_size(last)
+  wordings_of_questions(questions[..questions.size - 1], lines[..start])
+  wordings_of_question(last, lines[start..])
+  split_options(lines, start)
+}
+
+proof fn wordings_of_question(question: Question, lines: [Line]) {
+  require is_question_from(question, lines)
+  claim are_wordings_from(question.options, options_among(lines))
+
+  split_options(lines, question.text.size)
+  no_options(lines[..question.text.size])
+  only_options(lines[question.text.size..])
+}
+
+proof fn split_options(lines: [Line], at: Int) {
+  require 0 <= at <= lines.size
+  claim options_among(lines) == options_among(lines[..at]) + options_among(lines[at..])
+
+  prove lines == lines[..at] + lines[at..]
+}
+
+proof fn no_options(lines: [Line]) {
+  require every line in lines { line.content is not :option(_) }
+  claim options_among(lines).is_empty()
+}
+
+proof fn only_options(lines: [Line]) {
+  require every line in lines { line.content is :option(_) }
+  claim options_among(lines).size == lines.size
+  claim every at, line in lines { line.content == :option(options_among(lines)[at].option) }
+}

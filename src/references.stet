@@ -45,6 +45,7 @@ table role_of_word(word: Str) -> Role {
 // letters that the question uses for other things.
 pub fn read(text: Str, option_count: Size, labels: Set<Text> = Set()) -> Wording fails Problem {
   claim if succeeds { is_cut_from(result, text) }
+  claim if succeeds { is_cut_at_marks(result, text) or result.guess == :rewritten }
 
   tokens = tokenize(text)
   marked = tokens.filter(token => token.is_marked_in(text))
@@ -112,10 +113,14 @@ pub fn looks_like_reference(text: Str) -> Bool { is_plain_reference(tokenize(tex
 fn cut_at(text: Str, cuts: [Token]) -> Wording {
   proved require every token in cuts { token.is_in(text) }
   claim is_cut_from(result, text)
+  claim if every token in cuts { token.has_at_sign_in(text) } { is_cut_at_marks(result, text) }
 
   var texts = List<Text>(), letters = List<Letter>(), done = 0
   for token in cuts {
     invariant 0 <= done <= text.size and are_cut_from(texts, letters, text.bytes[..done])
+    invariant if every cut in cuts { cut.has_at_sign_in(text) } {
+      done == texts.sum(piece => piece.size) + 2 * letters.size
+    }
 
     :letter(letter) = token.role else continue
     texts.push(text[done..token.at].trim_suffix("@"))
@@ -398,6 +403,13 @@ spec fn are_cut_from(texts: [Text], letters: [Letter], text: [u8]) -> Bool {
     and text[start..end] == last.bytes
     and are_cut_from(texts[..texts.size - 1], letters[..letters.size - 1], text[..start])
 }
+
+// Of a wording that's cut from this text: each cut took two bytes, so every letter had an @.
+pub spec fn is_cut_at_marks(wording: Wording, text: [u8]) -> Bool {
+  text.size == wording.texts.sum(piece => piece.size) + 2 * wording.letters.size
+}
+
+spec fn Token.has_at_sign_in(self, text: [u8]) -> Bool { text.get(@at - 1) == '@' }
 
 spec fn Token.is_in(self, text: [u8]) -> Bool {
   if @role is :letter(letter) { @at < text.size and is_byte_for(letter, text[@at]) } else { true }

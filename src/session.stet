@@ -42,6 +42,18 @@ pub fn Session.receive(edit self, bytes: [u8]) -> Response fails Mistake {
 
   claim old @heading is none or @heading == old @heading
 
+  // The reply that accepts a section begins with a line for each option whose unmarked letters may
+  // be changed.
+  claim if succeeds
+      and protocol.parse(bytes) returns some(:end_section)
+      and old @open is some(open)
+      and @sections[open.index] is some(section) {
+    checks = reading.checks_in(section, open.lines)
+    reading.reports_rewriting(checks, section, open.lines)
+      and result is :reply(text)
+      and text.bytes.starts_with(check_lines(open.index + 1, checks))
+  }
+
   // A line that can't be parsed is never just skipped.
   claim if succeeds and protocol.parse(bytes) fails _ {
     @sections == old @sections and @open is some(open) and open.unreadable is not none
@@ -122,7 +134,10 @@ fn Session.end_section(edit self) -> Text {
   number = open.index + 1
   section = open.read() catch found { return "REFUSED section {number} {found.describe()}\n" }
   var reply = ""
-  for check in reading.checks_in(section, open.lines) {
+  checks = reading.checks_in(section, open.lines)
+  for at, check in checks {
+    invariant reply.bytes == check_lines(number, checks[..at])
+
     reply.add("CHECK section {number} line {check.line} {check.guess.name}: {check.text}\n")
   }
 
@@ -177,6 +192,12 @@ spec fn has_run(was: Session, now: Session, command: Command) -> Bool {
       }
     :finish => now.sections == was.sections and now.open == was.open
   }
+}
+
+spec fn check_lines(section: Int, checks: [reading.Check]) -> [u8] {
+  last = checks.last() else return []
+  check_lines(section, checks[..checks.size - 1])
+    + "CHECK section {section} line {last.line} {last.guess.name}: {last.text}\n".bytes
 }
 
 spec fn Session.has_begun(self, index: Int, title: Text) -> Bool {
