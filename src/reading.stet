@@ -365,7 +365,6 @@ proof fn wordings_of_groups(groups: [Group], lines: [Line]) {
   start = lines.size - group_size(last) - if has_end_passage(lines) { 1 } else { 0 }
   wordings_of_groups(groups[..groups.size - 1], lines[..start])
   wordings_of_group(last, lines[start..])
-  split_options(lines, start)
 }
 
 proof fn wordings_of_group(group: Group, lines: [Line]) {
@@ -378,10 +377,7 @@ proof fn wordings_of_group(group: Group, lines: [Line]) {
   passage = group.passage else return wordings_of_question(group.questions[0], lines)
   end = group_size(group)
   wordings_of_questions(group.questions, lines[passage.size..end])
-  split_options(lines, end)
   split_options(lines[..end], passage.size)
-  no_options(lines[..passage.size])
-  no_options(lines[end..])
 }
 
 proof fn wordings_of_questions(questions: [Question], lines: [Line]) {
@@ -392,7 +388,6 @@ proof fn wordings_of_questions(questions: [Question], lines: [Line]) {
   start = lines.size - question_size(last)
   wordings_of_questions(questions[..questions.size - 1], lines[..start])
   wordings_of_question(last, lines[start..])
-  split_options(lines, start)
 }
 
 proof fn wordings_of_question(question: Question, lines: [Line]) {
@@ -400,24 +395,9 @@ proof fn wordings_of_question(question: Question, lines: [Line]) {
   claim are_wordings_from(question.options, options_among(lines))
 
   split_options(lines, question.text.size)
-  no_options(lines[..question.text.size])
-  only_options(lines[question.text.size..])
 }
 
 proof fn split_options(lines: [Line], at: Int) {
   require 0 <= at <= lines.size
   claim options_among(lines) == options_among(lines[..at]) + options_among(lines[at..])
-
-  prove lines == lines[..at] + lines[at..]
-}
-
-proof fn no_options(lines: [Line]) {
-  require every line in lines { line.content is not :option(_) }
-  claim options_among(lines).is_empty()
-}
-
-proof fn only_options(lines: [Line]) {
-  require every line in lines { line.content is :option(_) }
-  claim options_among(lines).size == lines.size
-  claim every at, line in lines { line.content == :option(options_among(lines)[at].option) }
 }

@@ -118,6 +118,8 @@ fn cut_at(text: Str, cuts: [Token]) -> Wording {
   var texts = List<Text>(), letters = List<Letter>(), done = 0
   for token in cuts {
     invariant 0 <= done <= text.size and are_cut_from(texts, letters, text.bytes[..done])
+
+    // Each cut so far took an @ and a letter.
     invariant if every cut in cuts { cut.has_at_sign_in(text) } {
       done == texts.sum(piece => piece.size) + 2 * letters.size
     }
