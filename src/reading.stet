@@ -320,7 +320,16 @@ spec fn wordings_in(groups: [Group]) -> [Wording] {
   groups.flat_map(group => group.questions).flat_map(question => question.options)
 }
 
-spec fn options_among(lines: [Line]) -> [OptionLine] { lines.filter_map(line => line.as_option()) }
+// This doesn't call as_option, so that a slip there can't change the claim too.
+spec fn options_among(lines: [Line]) -> [OptionLine] {
+  lines.filter_map(line => {
+    if line.content is :option(option) {
+      some(OptionLine { number: line.number, option })
+    } else {
+      none
+    }
+  })
+}
 
 spec fn is_passage_open(groups: [Group], lines: [Line]) -> Bool {
   groups.last() is some(last) and last.passage is not none and not has_end_passage(lines)

@@ -40,6 +40,7 @@ pub fn Session.receive(edit self, bytes: [u8]) -> Response fails Mistake {
     @sections == old @sections and @open == old @open
   }
 
+  claim if succeeds { @line == old @line + 1 }
   claim old @heading is none or @heading == old @heading
 
   // The reply that accepts a section begins with a line for each option whose unmarked letters may
