@@ -9,6 +9,8 @@ Send it an exam with any TCP client. This sends [examples/quiz.txt](examples/qui
 
     { cat examples/quiz.txt >&3; sed '/^MISSING/q' <&3; } 3<>/dev/tcp/127.0.0.1/7070
 
+**Read the reply's `CHECK` lines before you print.** Each is [a guess about a letter](#before-you-print), and a wrong guess spoils a key.
+
 There's no sign-in or encryption, so keep it on a network that students can't listen to.
 
 ## What you send
@@ -32,18 +34,19 @@ A line may have 16 KiB, and an exam 500 sections and 256 KiB.
 ### Options that name other options
 - An option that only names others in plain words is rewritten for you, as are "both A and C", "neither (a) nor (b)" and "B but not D".
 - In any other wording, put `@` right before each such letter, as in `@A, but only in winter` or `(@a) as well as (@c)`.
-- Other letters are left alone, as in "Vitamin C". So is a reference that the server doesn't notice, such as "larger than B", "a-c" or one that isn't in English, and it's then wrong on the papers.
+- Other letters are left alone, as in "Vitamin C". So is a reference that the server doesn't notice, such as "larger than B", "a-c" or one that isn't in English, and it's wrong on the papers unless you mark it.
 - A doubtful option is refused until you add `@` or `LITERAL`. "Vitamins A and C" is one, as are "both 'A' and 'C'", "(a), (c)" and "B is a correct answer". So is "both A and B" in a question about points A and B.
 - `Both @A and C` is refused for its missing mark, and `@A through @C` because a range can't be shuffled. Name each option instead.
-- "All of the above" and the like are refused unless they're `LAST` or `LITERAL`. `LAST` keeps the same options above it but not their order, so name "the previous option" or "the first two" by letter.
+- "All of the above" and the like are refused unless they're `LAST` or `LITERAL`. `LAST` is only right if you mean all of the options above, since it doesn't keep their order. Name "the previous option" or "the first two" by letter, with `@`.
 - Letters in a question or a passage are never rewritten.
 
 ## What comes back
 | Reply | When |
 |-|-|
 | `OK exam versions 4` | After `EXAM`. |
+| `CHECK section 1 line 8 rewritten: Both A and C` | Just before a section's `OK`, for each option that you should look at, in the order of your lines. It says `rewritten` or `kept`, and has the option as you wrote it. |
 | `OK section 1 questions 3 points 4.5` | After `END SECTION`. |
-| `REFUSED section 1 code line 9: advice` | In its place, if the section has a mistake. Send it again with `REDO`. |
+| `REFUSED section 1 code line 9: advice` | In place of those, if the section has a mistake. Send it again with `REDO`. |
 | `MISSING section 1: advice` | After `FINISH`, while a refused section hasn't been replaced. |
 | `ERR code line 9: advice` | After a mistake outside a section, a command out of order or too much input. The connection closes. |
 | `BYE reason` | If the server is busy or stopping, or you've been silent for ten minutes. |
@@ -68,6 +71,23 @@ Otherwise `FINISH` gets each version, then `DONE`, and the connection closes. Wi
 
 `QUESTION` has its number and its points, and `PASSAGE` the numbers of its questions. `KEY 2 B 1.3` says that question 2's answer is B, and that you wrote it as section 1's third question.
 
+### Before you print
+Wording can't always settle whether a letter names an option, so the server shows you its guesses. A `CHECK` line refuses nothing and needs no answer, and `FINISH` gives you the papers whether or not you've read it. If a guess is wrong, mend the option and send its section again with `REDO`, or send the whole file again.
+
+| It says | What the server did | If that's wrong |
+|-|-|-|
+| `rewritten` | It took a letter with no `@` for a reference, which follows its option from paper to paper. You're told even if nothing moves. | Mark the option `LITERAL`, as for the hepatitis viruses "A and B". |
+| `kept` | It took no unmarked letter for a reference, but the option has a lone letter that could be one. | Put `@` before each letter that names an option, as in `@A followed by @C`. |
+
+A lone letter is one of that question's own (A to D, if it has four options), capital or small, with no `@` mark and no letter or digit of any alphabet right before or after it.
+
+**`CHECK` lines don't catch these,** which can still make a paper wrong with no warning:
+- An "A" or "a" with a space after it, which is taken for the article, as in "A is larger".
+- A letter that touches another letter or a digit, as in "AC", "B2" or "比B大", or that isn't a plain A to Z, such as a Cyrillic "В".
+- An option that's named without its letter, as in "the first two" or "1 and 3", or "the previous option" once it's marked `LAST`.
+- Anything in a `LITERAL` option, a question or a passage.
+- An `@` that you didn't mean as a mark, or put before the wrong letter.
+
 ## What's proved
 These hold for any exam and any seed.
 
@@ -76,11 +96,12 @@ These hold for any exam and any seed.
 - Each line goes to the section that's open, and `REDO` replaces only the section that it names. A section with a line that can't be parsed is never accepted.
 - The papers are made from all of your sections, in order.
 
-**Reading a section that's accepted** (src/reading.stet and src/references.stet)
+**Reading a section that's accepted** (src/reading.stet, src/references.stet and src/session.stet)
 - It has each of your questions once, with its text, its points and its options in order.
 - Each question is under the passage that you wrote it under, or under none if none was open.
 - The answer is the option that you marked `ANSWER`, and the pinned options are those marked `LAST`.
 - An option keeps its words, apart from the `@` marks on its references. Each reference names the letter that you wrote there, and a `LITERAL` option has none.
+- If a letter with no `@` right before it is taken for a reference, the reply that accepts the section has a `rewritten` line with that option's line number and text.
 
 **Making a version** (src/paper.stet, src/spreading.stet and src/item.stet)
 - Each question is there exactly once, in its own section, and the total is the exam's.
@@ -97,17 +118,19 @@ These hold for any exam and any seed.
 
 ### Where the proofs stop
 - They say what an accepted exam gives, and not that a valid exam is accepted.
-- They begin at a line that's been split into its command, numbers and text, and end at a version's text, before it's sent. They don't cover how src/talk.stet passes one step's result to the next, or how many versions it sends. They take on trust how a number of points is written out.
+- They begin at a line that's been split into its command, numbers and text, and end at a reply's or a version's text, before it's sent. They don't cover how src/talk.stet passes one step's result to the next, or how many versions it sends. They take on trust how a number of points is written out.
 - They don't say which letters in an option are references, or which references are a plain list. Nor do they say which options speak of those above them. All three are judged from English wording.
+- They don't say which options get a `kept` line, that no `CHECK` line is needless or out of order, or whether an `@` is a mark or part of an address.
 - They don't say that anything is shuffled, how the answers are spread, or that a later release gives the same papers.
 - They're about calls that return, and they rely on Stet's libraries. That counts and totals don't overflow, which the limit on an exam's size rules out, is checked at run time. So are the places where an option's text is cut, and that a question's letters are all among its options. A failed check would end that connection without `DONE`.
 
 ### What's only tested
 What the proofs leave out is only tested, as are the limits and the replies to mistakes.
-- src/audit.tests checks the seven rules in NOTES.md on the server's replies to generated exams, from the text alone. They have 1 to 26 versions, `REDO`, `LITERAL` and `MORE`, and options that name later options or ones that name others.
+- src/audit.tests checks the eight rules in NOTES.md on the server's replies to generated exams, from the text alone. They have 1 to 26 versions, `REDO`, `LITERAL` and `MORE`, and options that name later options or ones that name others.
+- src/guesses.tests puts options together from awkward pieces, and works out the `CHECK` line that each should get from its characters and its papers.
 - src/references.tests and src/places.tests try many spellings of a reference, and of "all of the above". Each has to be rewritten or refused.
 - src/main.tests fixes every version of three exams, letter for letter, so that a release that changed them would fail. They are the example, test/golden/mixed.txt and a long one.
-- test/run.py sends the largest exams, and many at once, to the built server.
+- test/run.py sends the largest exams, and many at once, to the built server. One comes from a client that reads nothing until it has sent it all.
 
 ## The code
 In src/, **talk** handles a connection, **protocol** parses a line, and **session** collects the sections. **reading**, **references** and **places** turn a section's lines into the types of **exam**, and **mistake** lists what they may refuse. **paper** makes a version, with **spreading** to choose each answer's letter and **item** to order the options. **printing** writes it out.
