@@ -9,6 +9,8 @@
 6. An option such as "both A and C" names the same options on every version.
 7. The same questions and seed always give me the same papers, in later releases too, since that's how I get a lost key back. A later release may refuse a doubtful option that an earlier one accepted, so long as marking it `LITERAL` gives me my old keys back.
 8. If the server changes a letter that I didn't mark, it has told me which line that's on.
+9. Students who chose the same options get the same points, whichever versions they sat.
+10. With no `CREDIT` or `DROP`, a student earns a question's points just when their letter is the one on that version's printed key.
 
 ## Other rules
 - Sections stay in the order that she sent them, and question numbers run on through the whole paper. The questions under one passage may change places with each other.
@@ -24,5 +26,9 @@
 - A question or a passage that says "see question 3" or "Why is option A wrong?" is printed as it is, even with `@`. She has to pin all of the options of a question that names one.
 - A refused section reports one mistake at a time. A refused `REDO` leaves its section missing, even if that had been accepted before.
 - A first line that looks like a web request is turned away, even if it's a comment such as `# quiz HTTP/2`.
-- Comments and replaced sections count toward the limit on an exam's size.
+- Comments, blank lines and replaced sections count toward the limit on an exam's size, even among the sheets. Mistyped sheets count toward the sheets' limits, which hold even if she ends with `FINISH`. `MARK` itself counts toward no limit.
+- `SHEET`, `CREDIT`, `DROP` or `MARK` inside a section gets `ERR section_open`, as `FINISH` does. A sheet that isn't UTF-8 or is over 16 KiB gets `ERR`, as any line does, and not `UNMARKED`.
+- A `CREDIT`'s letters may be small or repeated, and need blanks between them. With none, or with "BC" or "B,C", it gets `no_such_option`. Anything after a `DROP`'s question gets `no_such_question`.
+- Only the first bad `CREDIT` or `DROP` is reported, and it's reported even if a later line replaces it. If both its question and its options are bad, it gets `no_such_question`.
+- A dropped question still needs its character on each sheet. A question that's worth 0 points is right or missed like any other.
 - Everyone who reaches the server is trusted. One machine can hold every connection by sending a line every few minutes, and the others then get `BYE`.
