@@ -1,4 +1,4 @@
-// Everything that can be wrong with what a teacher sends. A problem's name is its code on the wire.
+// Everything that can be wrong with what a teacher sends.
 
 pub table Problem    | advice: Str {
   bad_text           | "a line must be UTF-8, with no control characters but tabs"
@@ -29,8 +29,15 @@ pub table Problem    | advice: Str {
   half_marked        | "put @ before every letter that names an option, and a word such as point before any other"
   letter_range       | "a range can't be shuffled, so name each of its options; if it isn't a range, reword it"
   unpinned_above     | "this speaks of the options above or below it; LAST is only right if you mean all of the options above, and otherwise name them by letter with @; if it names none, mark it LITERAL"
+  class_too_large    | "there may be at most 5,000 sheets, and 1 MiB of SHEET, CREDIT and DROP lines"
+}
+
+// A problem's name is its code on the wire, unless it shares a code and needs advice of its own.
+table code_of(problem: Problem) -> Str {
+  :class_too_large => "too_large"
+  else             => problem.name
 }
 
 pub data Mistake { line: Int, problem: Problem }
 
-pub fn Mistake.describe(self) -> Text { "{@problem.name} line {@line}: {@problem.advice}" }
+pub fn Mistake.describe(self) -> Text { "{code_of(@problem)} line {@line}: {@problem.advice}" }

@@ -1,4 +1,5 @@
 // Reads one line of the protocol, without regard to the lines around it.
+import ./class { WrittenSheet }
 import ./exam { Heading, Points, VersionCount }
 import ./mistake { Problem }
 
@@ -22,6 +23,7 @@ pub type Command =
   | content(Content)
   | end_section
   | finish
+  | sheet(WrittenSheet)
 
 // Returns none for a blank line or a comment.
 pub fn parse(bytes: [u8]) -> Command? fails Problem {
@@ -49,6 +51,7 @@ pub fn parse(bytes: [u8]) -> Command? fails Problem {
     // Only one blank is dropped, so that verse and code keep their indentation.
     "MORE" => :content(:more(line.cut_in(blanks).1 else ""))
     "OPTION" | "ANSWER" | "LAST" | "LITERAL" => :content(:option(parse_option(line)))
+    "SHEET" => :sheet(parse_sheet(rest))
     else => fail Problem.unknown_command
   }
 }
@@ -85,6 +88,12 @@ fn parse_question(text: Str) -> Content {
   points = Points.read(number) else fail Problem.bad_points
   if not (0 <= points <= max_points) { fail Problem.bad_points }
   :question(points, required(rest))
+}
+
+fn parse_sheet(text: Str) -> WrittenSheet {
+  (version, after_version) = first_word(text)
+  (answers, name) = first_word(after_version)
+  WrittenSheet { version, answers, name }
 }
 
 // Reads `[LAST] [LITERAL] OPTION text`, or the same with ANSWER.

@@ -45,3 +45,9 @@ test "an option's marks come before its text, in either order" {
   expect parse("{marks}{if is_answer { "ANSWER" } else { "OPTION" }} {text}")
     == :content(:option(WrittenOption { text, is_answer, is_last, is_literal }))
 }
+
+test "a sheet's name is the rest of its line, and its mistakes wait for MARK" {
+  expect parse("SHEET  2\tcb,-a Ann  Lee ")
+    == :sheet(WrittenSheet { version: "2", answers: "cb,-a", name: "Ann  Lee" })
+  expect parse("SHEET") == :sheet(WrittenSheet { version: "", answers: "", name: "" })
+}

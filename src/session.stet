@@ -1,5 +1,6 @@
 // Collects an exam as its lines arrive. A mistake inside a section refuses just that section. Any
 // other mistake ends the session, since it's no longer clear what the next lines would mean.
+import ./class { Class, SheetLine }
 import ./exam { Exam, Heading, Section }
 import ./mistake { Mistake, Problem }
 import ./protocol { Command }
@@ -7,13 +8,17 @@ import ./reading
 
 pub const max_exam_size = 256 << 10  // about a hundred printed pages
 const max_sections = 500
+pub const max_class_size = 1 << 20
+const max_sheets = 5000
 
 pub type Session {
   line: Int = 0,  // the number of the latest line
-  size: Int = 0,  // the bytes so far, with one for each line ending
+  size: Int = 0,  // the exam's bytes so far, with one for each line ending
   heading: Heading? = none,
   sections: List<Section?> = [],  // A section that's open or was refused holds its place with none.
   open: OpenSection? = none,
+  class: Class = Class {},
+  class_size: Int = 0,  // the bytes of the lines that went into it
 }
   claim if @open is some(open) {
     open.index < @sections.size and @sections[open.index] is none
@@ -68,17 +73,27 @@ pub fn Session.receive(edit self, bytes: [u8]) -> Response fails Mistake {
   }
 
   @line += 1
-  @size += bytes.size + 1
-  if @size > max_exam_size { fail @mistake(:too_large) }
-
   command = protocol.parse(bytes) catch problem {
+    @count_bytes(bytes.size + 1, none)
     found = @mistake(problem)
     edit open = @open else fail found
     if open.unreadable is none { open.unreadable = found }
     return :silence
   }
 
+  @count_bytes(bytes.size + 1, command)
   @run(command else return :silence)
+}
+
+// Counts a line toward the exam's limit or the class's.
+fn Session.count_bytes(edit self, size: Int, command: Command?) {
+  match command {
+    some(:sheet(_)) => @class_size += size
+    else => @size += size
+  }
+
+  if @size > max_exam_size { fail @mistake(:too_large) }
+  if @class_size > max_class_size { fail @mistake(:class_too_large) }
 }
 
 // The mistake to report when the next line can't be read at all.
@@ -96,7 +111,11 @@ fn Session.objection(self, command: Command) -> Problem? {
 
   match command {
     :exam(_) => :second_exam
-    :section(_) | :redo(_, _) | :finish => if @open is none { none } else { :section_open }
+    :section(_) | :redo(_, _) | :finish | :sheet(_) => if @open is none {
+      none
+    } else {
+      :section_open
+    }
     :content(_) | :end_section => if @open is none { :no_section } else { none }
   }
 }
@@ -125,6 +144,10 @@ fn Session.run(edit self, take command: Command) -> Response {
     }
     :end_section => return :reply(@end_section())
     :finish => return @finish()
+    :sheet(sheet) => {
+      if @class.sheets.size >= max_sheets { fail @mistake(:class_too_large) }
+      @class.sheets.push(SheetLine { number: @line, sheet })
+    }
   }
 
   :silence
@@ -191,7 +214,7 @@ spec fn has_run(was: Session, now: Session, command: Command) -> Bool {
           and section.title == open.title
           and reading.are_groups_from(section.groups, open.lines)
       }
-    :finish => now.sections == was.sections and now.open == was.open
+    :finish | :sheet(_) => now.sections == was.sections and now.open == was.open
   }
 }
 

@@ -84,3 +84,34 @@ test "REDO needs a section that was sent" {
     problem: :no_such_section,
   }
 }
+
+test "FINISH ignores the sheets, wherever they came between sections" {
+  expect replies_to("{begin}SHEET 1 A Al\nSECTION a\n{good}SHEET ?\nFINISH")
+    == ["OK exam versions 4", "OK section 1 questions 1 points 1.5", "a"]
+}
+
+test "a line about the class comes after EXAM, and outside a section" {
+  line = "SHEET 1 A Al"
+  expect replies_to(line) fails Mistake { line: 1, problem: :no_exam }
+  expect replies_to("{begin}SECTION a\n{line}") fails Mistake { line: 3, problem: :section_open }
+}
+
+test "a class has at most 5,000 sheets, counting mistyped ones" {
+  var session = Session()
+  _ = session.send(begin + "SHEET 1 A Al\nSHEET\n".repeat(2500))
+  expect session.send("SHEET 1 A Al") fails Mistake { line: 5002, problem: :class_too_large }
+}
+
+// An exam and a class that each have all the bytes that they may.
+fn full_session() -> Session {
+  var session = Session()
+  _ = session.send("{begin}SECTION a\n{good}".pad_end((256 << 10) - 1, '#'))
+  _ = session.send("{"SHEET 1 A ".pad_end(1023, 'x')}\n".repeat(1024))
+  session
+}
+
+test "a class has 1 MiB of its own" {
+  var session = full_session()
+  (line, problem) = each(("SHEET", Problem.class_too_large), ("#", Problem.too_large))
+  expect session.send(line) fails Mistake { line: 1032, problem }
+}
