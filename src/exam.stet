@@ -142,6 +142,15 @@ pub fn format_letter(letter: Letter) -> Char {
   Char(u8('A' + letter))
 }
 
+// Reads a capital or a small letter.
+pub fn parse_letter(byte: u8) -> Letter? {
+  match byte {
+    'A'..='Z' => Letter(byte - 'A')
+    'a'..='z' => Letter(byte - 'a')
+    else => none
+  }
+}
+
 // In these lemmas, `in_order` is `written` with each group's questions shuffled, and `shuffled` is
 // those groups in a new order.
 

@@ -75,6 +75,10 @@ fn Item.letters_named_by(self, letter: Letter) -> List<Letter> {
   if wording.is_list { letters.sorted() } else { letters }
 }
 
+// Returns the teacher's letter for the option that a student chose by writing this character, or
+// none if it's a blank or a letter that the question doesn't have.
+pub fn Item.chosen_by(self, answer: u8) -> Letter? { @order.get(try exam.parse_letter(answer)) }
+
 // Returns the letter on the paper for the option that the teacher wrote at `written`.
 fn place_of(order: [Letter], written: Letter) -> Letter {
   proved require order.size <= exam.max_options and order.has(written)
