@@ -30,12 +30,16 @@ pub table Problem    | advice: Str {
   letter_range       | "a range can't be shuffled, so name each of its options; if it isn't a range, reword it"
   unpinned_above     | "this speaks of the options above or below it; LAST is only right if you mean all of the options above, and otherwise name them by letter with @; if it names none, mark it LITERAL"
   class_too_large    | "there may be at most 5,000 sheets, and 1 MiB of SHEET, CREDIT and DROP lines"
+  incomplete_sheet   | "a sheet needs a version, the answers and a name"
+  no_such_version    | "the version must be from 1 to the number on the EXAM line"
+  bad_answers        | "give one letter or - for each question, even a dropped one, with no spaces"
 }
 
 // A problem's name is its code on the wire, unless it shares a code and needs advice of its own.
 table code_of(problem: Problem) -> Str {
-  :class_too_large => "too_large"
-  else             => problem.name
+  :class_too_large  => "too_large"
+  :incomplete_sheet => "missing_text"
+  else              => problem.name
 }
 
 pub data Mistake { line: Int, problem: Problem }
