@@ -51,7 +51,7 @@ fn try_answer(pieces: [Piece], count: OptionCount) {
     match current.receive(line) {
       :silence => {}
       :reply(reply) => replies.push(reply)
-      :finished(whole) => for dealt in papers_of(whole.sections, 1, 8) {
+      :finished(job) => for dealt in papers_of(job.exam.sections, 1, 8) {
         item = dealt.parts[0].blocks[0].items[0]
         printed.push(item.option(item.key))
       }

@@ -257,3 +257,80 @@ test "long sections, with from 2 to 26 options in a question, never change" with
       == "69ec79e5a651c5a02438141af19820b4c04ae98d92eb9a5fac3aafcc4397bc18"
   })
 }
+
+// The example's four keys are ACBD, CBAD, BACD and ACDB. These are lines 32 to 34 if they come
+// first.
+const three_sheets = "SHEET 1 ACBD Ann Lee\nSHEET 2 cb,-a Bo\nSHEET 4 AEAB Cy\n"
+
+// Sends the 31 lines of the example that come before its FINISH, and expects their usual replies.
+fn begin_example(connection: Str) {
+  expect send(connection, example.utf8_lossy().cut_text("FINISH").0).lines()
+    == example_reply.utf8_lossy().cut_text("VERSION").0.lines()
+}
+
+// Returns the reply to these lines and MARK, when they're sent after the example.
+fn mark_example(lines: Str) -> Text {
+  connection = "teacher of {lines}"
+  begin_example(connection)
+  send_last(connection, "{lines}MARK\n")
+}
+
+const three_marks = """
+  SCORE version 1 points 5.5 missed none: Ann Lee
+  SCORE version 2 points 3.5 missed 3,4: Bo
+  SCORE version 4 points 2 missed 2,3: Cy
+  CLASS sheets 3 mean 3.67 total 5.5
+  DONE
+
+  """
+
+test "MARK gets each sheet's score and the class's mean" with scenarios {
+  with_server(() => { expect mark_example(three_sheets) == three_marks })
+}
+
+test "a mistyped sheet is told of in its place, and counts in nothing" with scenarios {
+  with_server(() => {
+    mistyped = "SHEET 5 ACBD Ed\nSHEET 1 ACB Flo\nSHEET 1 AC?D Gus\nSHEET 1 ACBD\n"
+    lines = mark_example("{mistyped}SHEET 3 BACD Hal\n").lines()
+    expect lines[..4].map(line => line.cut(':').0) == [
+      "UNMARKED no_such_version line 32",
+      "UNMARKED bad_answers line 33",
+      "UNMARKED bad_answers line 34",
+      "UNMARKED missing_text line 35",
+    ]
+
+    expect lines[4] == "SCORE version 3 points 5.5 missed none: Hal"
+    expect lines.last_items(2) == ["CLASS sheets 1 mean 5.5 total 5.5", "DONE"]
+    expect lines[4..] == mark_example("SHEET 3 BACD Hal\n").lines()
+  })
+}
+
+test "MARK needs no sheets" with scenarios {
+  with_server(() => {
+    expect mark_example("") == """
+      CLASS sheets 0 mean 0 total 5.5
+      DONE
+
+      """
+  })
+}
+
+test "sheets wait for a missing section, and are judged against its REDO" with scenarios {
+  with_server(() => {
+    begin_example("a")
+    expect send("a", "{three_sheets}REDO 2 Food\nEND SECTION\nMARK\n")
+      == "REFUSED section 2 no_questions line 35: this needs at least one question under it\n"
+        + "MISSING section 2: send it again with REDO, and then MARK\n"
+
+    question = "QUESTION 3 What are sweet peppers rich in?\nLITERAL ANSWER Vitamins A and C\n"
+    expect send(
+      "a",
+      "REDO 2 Food\n{question}OPTION Fat\nOPTION Protein\nOPTION Salt\nEND SECTION\n",
+    ) == "OK section 2 questions 1 points 3\n"
+    expect send_last("a", "MARK\n")
+      == three_marks
+        .replace("points 5.5", "points 7.5")
+        .replace("points 2 ", "points 4 ")
+        .replace("mean 3.67 total 5.5", "mean 5 total 7.5")
+  })
+}

@@ -24,6 +24,7 @@ pub type Command =
   | end_section
   | finish
   | sheet(WrittenSheet)
+  | mark
 
 // Returns none for a blank line or a comment.
 pub fn parse(bytes: [u8]) -> Command? fails Problem {
@@ -52,6 +53,7 @@ pub fn parse(bytes: [u8]) -> Command? fails Problem {
     "MORE" => :content(:more(line.cut_in(blanks).1 else ""))
     "OPTION" | "ANSWER" | "LAST" | "LITERAL" => :content(:option(parse_option(line)))
     "SHEET" => :sheet(parse_sheet(rest))
+    "MARK" if rest.is_empty() => :mark
     else => fail Problem.unknown_command
   }
 }

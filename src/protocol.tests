@@ -19,7 +19,7 @@ test "blank lines and comments are skipped" {
 
 test "anything else is refused" {
   expect parse(
-    each("HELO there", "LAST", "LAST QUESTION 1 q", "END", "FINISH now")
+    each("HELO there", "LAST", "LAST QUESTION 1 q", "END", "FINISH now", "MARK now")
   ) fails :unknown_command
   expect parse([0xff]) fails :bad_text
   expect parse("EXAM 4 1 a{each("\r", "\u{1b}", "\u{85}")}b") fails :bad_text

@@ -32,7 +32,10 @@ type OpenSection {
   unreadable: Mistake? = none,  // about its first line that couldn't be parsed
 }
 
-pub type Response = silence | reply(Text) | finished(Exam)
+pub type Response = silence | reply(Text) | finished(Job)
+
+// FINISH asks for the exam's papers, and MARK for a class's marks.
+pub data Job { exam: Exam, class: Class? }
 
 pub fn Session.new() -> Session { Session {} }
 
@@ -65,8 +68,8 @@ pub fn Session.receive(edit self, bytes: [u8]) -> Response fails Mistake {
     @sections == old @sections and @open is some(open) and open.unreadable is not none
   }
 
-  // The papers are made from all of the sections, each in its place, and from her heading.
-  claim if succeeds and result is :finished(whole) {
+  // Papers and marks are made from all of the sections, each in its place, and from her heading.
+  claim if succeeds and result is :finished(Job { exam: whole, .. }) {
     @heading == whole.heading
       and whole.sections.size == @sections.size
       and every at, section in whole.sections { @sections[at] == section }
@@ -89,6 +92,7 @@ pub fn Session.receive(edit self, bytes: [u8]) -> Response fails Mistake {
 fn Session.count_bytes(edit self, size: Int, command: Command?) {
   match command {
     some(:sheet(_)) => @class_size += size
+    some(:mark) => {}
     else => @size += size
   }
 
@@ -111,7 +115,7 @@ fn Session.objection(self, command: Command) -> Problem? {
 
   match command {
     :exam(_) => :second_exam
-    :section(_) | :redo(_, _) | :finish | :sheet(_) => if @open is none {
+    :section(_) | :redo(_, _) | :finish | :sheet(_) | :mark => if @open is none {
       none
     } else {
       :section_open
@@ -143,7 +147,8 @@ fn Session.run(edit self, take command: Command) -> Response {
       open.lines.push(reading.Line { number: @line, content })
     }
     :end_section => return :reply(@end_section())
-    :finish => return @finish()
+    :finish => return @finish("FINISH", none)
+    :mark => return @finish("MARK", @class)
     :sheet(sheet) => {
       if @class.sheets.size >= max_sheets { fail @mistake(:class_too_large) }
       @class.sheets.push(SheetLine { number: @line, sheet })
@@ -171,16 +176,19 @@ fn Session.end_section(edit self) -> Text {
   reply
 }
 
-// No papers are made while a section is missing, since a client that pipes in a file may not have
-// looked at the replies.
-fn Session.finish(self) -> Response {
+// No papers or marks are made while a section is missing, since a client that pipes in a file may
+// not have looked at the replies.
+fn Session.finish(self, command: Str, class: Class?) -> Response {
   if @sections.is_empty() { fail @mistake(:no_sections) }
   if @sections.find(none) is some(index) {
-    return :reply("MISSING section {index + 1}: send it again with REDO, and then FINISH\n")
+    return :reply("MISSING section {index + 1}: send it again with REDO, and then {command}\n")
   }
 
   heading = @heading else panic("EXAM comes first")
-  :finished(Exam { heading, sections: @sections.filter_map(section => section) })
+  :finished(Job {
+    exam: Exam { heading, sections: @sections.filter_map(section => section) },
+    class,
+  })
 }
 
 fn OpenSection.read(self) -> Section {
@@ -214,7 +222,7 @@ spec fn has_run(was: Session, now: Session, command: Command) -> Bool {
           and section.title == open.title
           and reading.are_groups_from(section.groups, open.lines)
       }
-    :finish | :sheet(_) => now.sections == was.sections and now.open == was.open
+    :finish | :sheet(_) | :mark => now.sections == was.sections and now.open == was.open
   }
 }
 

@@ -7,7 +7,7 @@ fn Session.send(edit self, text: Str) -> List<Text> {
   for line in text.lines() {
     match @receive(line) {
       :silence => {}
-      :finished(whole) => replies.push(whole.sections.map(section => section.title).join(" "))
+      :finished(job) => replies.push(job.exam.sections.map(section => section.title).join(" "))
       :reply(reply) => replies.push(reply.cut(':').0.trim())
     }
   }
@@ -91,7 +91,7 @@ test "FINISH ignores the sheets, wherever they came between sections" {
 }
 
 test "a line about the class comes after EXAM, and outside a section" {
-  line = "SHEET 1 A Al"
+  line = each("SHEET 1 A Al", "MARK")
   expect replies_to(line) fails Mistake { line: 1, problem: :no_exam }
   expect replies_to("{begin}SECTION a\n{line}") fails Mistake { line: 3, problem: :section_open }
 }
@@ -114,4 +114,13 @@ test "a class has 1 MiB of its own" {
   var session = full_session()
   (line, problem) = each(("SHEET", Problem.class_too_large), ("#", Problem.too_large))
   expect session.send(line) fails Mistake { line: 1032, problem }
+}
+
+test "a full exam and a full class can still be marked" {
+  var session = full_session()
+  expect session.receive("MARK") is :finished(Job { class: some(_), .. })
+}
+
+test "MARK needs a section, as FINISH does" {
+  expect replies_to("{begin}SHEET 1 A Al\nMARK") fails Mistake { line: 3, problem: :no_sections }
 }

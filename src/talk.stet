@@ -5,11 +5,14 @@ import cores
 import net
 import tasks
 import server/listener
+import ./class { Class }
 import ./exam { Exam, Letter }
+import ./marking
 import ./mistake { Mistake, Problem }
 import ./paper
 import ./printing
-import ./session { Session }
+import ./report
+import ./session { Job, Session }
 
 const max_line_size = 16 << 10
 
@@ -28,14 +31,17 @@ pub const options: listener.Options = listener.Options {
 }
 
 pub fn handle_connection(edit connection: listener.Connection) {
-  source = receive_exam(edit connection) catch Mistake(found) {
+  job = receive_job(edit connection) catch Mistake(found) {
     return connection.send("ERR {found.describe()}\n")
   }
 
-  send_papers(edit connection, source)
+  match job.class {
+    some(written) => send_marks(edit connection, job.exam, written)
+    none => send_papers(edit connection, job.exam)
+  }
 }
 
-fn receive_exam(edit connection: listener.Connection) -> Exam {
+fn receive_job(edit connection: listener.Connection) -> Job {
   var current = Session()
   loop {
     connection.mark_idle()
@@ -43,7 +49,7 @@ fn receive_exam(edit connection: listener.Connection) -> Exam {
     match current.receive(line) {
       :silence => {}
       :reply(text) => connection.send_while_reading(text, max_unread_size)
-      :finished(source) => return source
+      :finished(job) => return job
     }
   }
 }
@@ -85,6 +91,14 @@ fn next_version(source: Exam, earlier_keys: [List<Letter>]) -> (Text, List<Lette
     dealt = paper.deal(source, earlier_keys)
     (printing.print(dealt), dealt.key())
   })
+}
+
+// Other connections carry on while the sheets are marked.
+fn send_marks(edit connection: listener.Connection, source: Exam, written: Class) {
+  text = cores.compute(() => report.print(marking.mark(source, written)))
+    else fail listener.EndReason.aborted
+  connection.send(text)
+  connection.send("DONE\n")
 }
 
 // The listener calls this whenever a connection ends, unless handle_connection returned normally.

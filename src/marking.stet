@@ -1,0 +1,54 @@
+// Marks a class. Nothing was saved when the papers were printed, so they're dealt again.
+import ./class { Class, Sheet }
+import ./exam { Exam, Letter, Points }
+import ./mistake { Mistake }
+import ./paper { Paper }
+import ./scoring { Score, Stencil }
+
+pub data Marks { entries: List<Entry>, total: Points }
+
+// There's one of these for each SHEET line, in her order.
+pub type Entry = marked(Student) | unmarked(Mistake)
+
+pub data Student {
+  sheet: Sheet,
+  score: Score? = none,  // This is none until the sheet's own version has been dealt.
+}
+
+// Only one version is in memory at a time.
+pub fn mark(source: Exam, written: Class) -> Marks {
+  versions = source.heading.versions
+  questions = source.question_count()
+  entries = written.sheets.map(line => {
+    Entry.marked(Student { sheet: line.read(versions, questions) }) catch found {
+      Entry.unmarked(found)
+    }
+  })
+
+  var marks = Marks { entries, total: source.points() }, keys = List<List<Letter>>()
+  while keys.size < versions {
+    dealt = paper.deal(source, keys)
+    marks.add_version(dealt)
+    keys.push(dealt.key())
+  }
+
+  marks
+}
+
+fn Marks.add_version(edit self, dealt: Paper) {
+  stencil = Stencil(dealt)
+  for edit entry in @entries {
+    if edit entry is :marked(student) and student.sheet.version == dealt.version {
+      student.score = stencil.score(student.sheet.answers)
+    }
+  }
+}
+
+// The points of each sheet that was marked.
+pub fn Marks.points(self) -> List<Points> {
+  @entries.filter_map(entry => if entry is :marked(student) { student.score?.points } else { none })
+}
+
+pub fn mean(points: [Points]) -> Points {
+  if points.is_empty() { 0 } else { points.sum().div(points.size, :half_up) }
+}
