@@ -72,6 +72,9 @@ pub data Heading { versions: VersionCount, seed: u64, title: Text }
 
 pub data Exam { heading: Heading, sections: List<Section> }
 
+// Where she wrote a question, as a KEY line names it. Both numbers are from 1.
+pub data Origin { section: Int, number: Int }
+
 // These count questions.
 pub spec fn Exam.size(self) -> Int { @sections.sum(section => section.size()) }
 pub spec fn Section.size(self) -> Int { @groups.sum(group => group.questions.size) }

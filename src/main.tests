@@ -279,12 +279,16 @@ const three_marks = """
   SCORE version 1 points 5.5 missed none: Ann Lee
   SCORE version 2 points 3.5 missed 3,4: Bo
   SCORE version 4 points 2 missed 2,3: Cy
+  ITEM 1.1 right 2 blank 0 A 1 B 0 C 0 D 2 E 0
+  ITEM 1.2 right 2 blank 1 A 2 B 0 C 0
+  ITEM 1.3 right 2 blank 1 A 2 B 0 C 0
+  ITEM 2.1 right 2 blank 0 A 2 B 0 C 1 D 0
   CLASS sheets 3 mean 3.67 total 5.5
   DONE
 
   """
 
-test "MARK gets each sheet's score and the class's mean" with scenarios {
+test "MARK gets each sheet's score, each question's counts and the class's mean" with scenarios {
   with_server(() => { expect mark_example(three_sheets) == three_marks })
 }
 
@@ -308,6 +312,10 @@ test "a mistyped sheet is told of in its place, and counts in nothing" with scen
 test "MARK needs no sheets" with scenarios {
   with_server(() => {
     expect mark_example("") == """
+      ITEM 1.1 right 0 blank 0 A 0 B 0 C 0 D 0 E 0
+      ITEM 1.2 right 0 blank 0 A 0 B 0 C 0
+      ITEM 1.3 right 0 blank 0 A 0 B 0 C 0
+      ITEM 2.1 right 0 blank 0 A 0 B 0 C 0 D 0
       CLASS sheets 0 mean 0 total 5.5
       DONE
 

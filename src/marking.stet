@@ -1,11 +1,18 @@
 // Marks a class. Nothing was saved when the papers were printed, so they're dealt again.
 import ./class { Class, Sheet }
-import ./exam { Exam, Letter, Points }
+import ./exam { Exam, Letter, Origin, Points }
 import ./mistake { Mistake }
 import ./paper { Paper }
 import ./scoring { Score, Stencil }
 
-pub data Marks { entries: List<Entry>, total: Points }
+pub data Marks {
+  entries: List<Entry>,
+  total: Points,
+  counts: Map<Choice, Int> = Map(),  // how many students made each choice, on any version
+}
+
+// The option is lettered as she wrote it, and is none for a blank.
+pub data Choice { origin: Origin, option: Letter? }
 
 // There's one of these for each SHEET line, in her order.
 pub type Entry = marked(Student) | unmarked(Mistake)
@@ -39,9 +46,17 @@ fn Marks.add_version(edit self, dealt: Paper) {
   stencil = Stencil(dealt)
   for edit entry in @entries {
     if edit entry is :marked(student) and student.sheet.version == dealt.version {
-      student.score = stencil.score(student.sheet.answers)
+      answers = student.sheet.answers
+      student.score = stencil.score(answers)
+      for at, slot in stencil.slots {
+        @counts.increment(Choice { origin: slot.origin, option: slot.item.chosen_by(answers[at]) })
+      }
     }
   }
+}
+
+pub fn Marks.count(self, origin: Origin, option: Letter?) -> Int {
+  @counts.get(Choice { origin, option }) else 0
 }
 
 // The points of each sheet that was marked.

@@ -1,13 +1,19 @@
 // Writes a class's marks as the lines that the teacher gets back.
-import ./exam { format_points }
+import ./exam { Exam, Letter, Origin, Question, format_letter, format_points }
 import ./marking { Marks, Student }
 
-pub fn print(marks: Marks) -> Text {
+pub fn print(source: Exam, marks: Marks) -> Text {
   var text = ""
   for entry in marks.entries {
     match entry {
       :marked(student) => text.add(student_lines(student))
       :unmarked(found) => text.add("UNMARKED {found.describe()}\n")
+    }
+  }
+
+  for index, section in source.sections {
+    for question in section.questions() {
+      text.add(item_line(Origin { section: index + 1, number: question.number }, question, marks))
     }
   }
 
@@ -22,4 +28,14 @@ fn student_lines(student: Student) -> Text {
   score = student.score else panic("every version was dealt")
   missed = if score.missed.is_empty() { "none" } else { score.missed.map(n => "{n}").join(",") }
   "SCORE version {sheet.version} points {format_points(score.points)} missed {missed}: {sheet.name}\n"
+}
+
+fn item_line(origin: Origin, question: Question, marks: Marks) -> Text {
+  right = "right {marks.count(origin, question.answer)}"
+  options = List.filled_by(question.options.size, letter => {
+    "{format_letter(letter)} {marks.count(origin, Letter(letter))}"
+  })
+
+  blank = marks.count(origin, none)
+  "ITEM {origin.section}.{origin.number} {right} blank {blank} {options.join(" ")}\n"
 }

@@ -1,20 +1,22 @@
 // Scores one student's answers against one paper.
-import ./exam { Points }
+import ./exam { Origin, Points }
 import ./item { Item }
 import ./paper { Paper }
 
 // A paper's questions in their printed order, ready to lay over a sheet.
 pub type Stencil { pub readonly slots: List<Slot> }
 
-pub data Slot { item: Item }
+pub data Slot { origin: Origin, item: Item }
 
 // `missed` has the paper's own question numbers.
 pub data Score { points: Points, missed: List<Int> }
 
 pub fn Stencil.new(dealt: Paper) -> Stencil {
   var slots = List<Slot>()
-  for part in dealt.parts {
-    slots.append(part.blocks.flat_map(block => block.items.map(item => Slot { item })))
+  for index, part in dealt.parts {
+    for item in take part.blocks.flat_map(block => block.items) {
+      slots.push(Slot { origin: Origin { section: index + 1, number: item.question.number }, item })
+    }
   }
 
   Stencil { slots }

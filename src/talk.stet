@@ -95,7 +95,7 @@ fn next_version(source: Exam, earlier_keys: [List<Letter>]) -> (Text, List<Lette
 
 // Other connections carry on while the sheets are marked.
 fn send_marks(edit connection: listener.Connection, source: Exam, written: Class) {
-  text = cores.compute(() => report.print(marking.mark(source, written)))
+  text = cores.compute(() => report.print(source, marking.mark(source, written)))
     else fail listener.EndReason.aborted
   connection.send(text)
   connection.send("DONE\n")
