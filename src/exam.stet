@@ -137,6 +137,18 @@ pub fn Section.points(self) -> Points {
   @groups.sum(group => group.questions.sum(question => question.points))
 }
 
+// These are in the order that she wrote them.
+pub fn Exam.questions(self) -> List<(Origin, Question)> {
+  var questions = List<(Origin, Question)>()
+  for index, section in @sections {
+    for question in take section.questions() {
+      questions.push((Origin { section: index + 1, number: question.number }, question))
+    }
+  }
+
+  questions
+}
+
 pub fn Exam.question_count(self) -> Int { @sections.sum(section => section.question_count()) }
 
 pub fn Exam.points(self) -> Points { @sections.sum(section => section.points()) }

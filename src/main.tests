@@ -342,3 +342,11 @@ test "sheets wait for a missing section, and are judged against its REDO" with s
         .replace("mean 3.67 total 5.5", "mean 5 total 7.5")
   })
 }
+
+test "FINISH ignores the class and its corrections, even mistyped ones" with scenarios {
+  with_server(() => {
+    begin_example("a")
+    reply = send_last("a", "{three_sheets}CREDIT 1.1 A\nDROP 1.3\n{each("", "DROP x\n")}FINISH\n")
+    expect reply.lines() == example_reply.utf8_lossy().lines()[4..]
+  })
+}

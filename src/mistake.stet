@@ -33,12 +33,15 @@ pub table Problem    | advice: Str {
   incomplete_sheet   | "a sheet needs a version, the answers and a name"
   no_such_version    | "the version must be from 1 to the number on the EXAM line"
   bad_answers        | "give one letter or - for each question, even a dropped one, with no spaces"
+  no_such_question   | "name one of the exam's questions as a KEY line does, such as 1.2"
+  bad_credit         | "give one or more of the question's letters as you wrote them, with spaces between"
 }
 
 // A problem's name is its code on the wire, unless it shares a code and needs advice of its own.
 table code_of(problem: Problem) -> Str {
   :class_too_large  => "too_large"
   :incomplete_sheet => "missing_text"
+  :bad_credit       => "no_such_option"
   else              => problem.name
 }
 

@@ -1,6 +1,6 @@
 // Reads one line of the protocol, without regard to the lines around it.
-import ./class { WrittenSheet }
-import ./exam { Heading, Points, VersionCount }
+import ./class { Correction, Ruling, WrittenSheet }
+import ./exam { Heading, Letter, Origin, Points, VersionCount }
 import ./mistake { Problem }
 
 const max_points: Points = 1000
@@ -24,6 +24,7 @@ pub type Command =
   | end_section
   | finish
   | sheet(WrittenSheet)
+  | correction(Correction)
   | mark
 
 // Returns none for a blank line or a comment.
@@ -53,6 +54,8 @@ pub fn parse(bytes: [u8]) -> Command? fails Problem {
     "MORE" => :content(:more(line.cut_in(blanks).1 else ""))
     "OPTION" | "ANSWER" | "LAST" | "LITERAL" => :content(:option(parse_option(line)))
     "SHEET" => :sheet(parse_sheet(rest))
+    "CREDIT" => :correction(parse_credit(rest))
+    "DROP" => :correction(Correction { origin: parse_origin(rest), ruling: :drop })
     "MARK" if rest.is_empty() => :mark
     else => fail Problem.unknown_command
   }
@@ -96,6 +99,26 @@ fn parse_sheet(text: Str) -> WrittenSheet {
   (version, after_version) = first_word(text)
   (answers, name) = first_word(after_version)
   WrittenSheet { version, answers, name }
+}
+
+fn parse_credit(text: Str) -> Correction {
+  (question, options) = first_word(text)
+  Correction { origin: parse_origin(question), ruling: parse_credited(options) }
+}
+
+fn parse_origin(text: Str) -> Origin? {
+  (section, number) = text.cut('.')
+  Origin { section: try section.parse_digits(10), number: try number?.parse_digits(10) }
+}
+
+fn parse_credited(text: Str) -> Ruling? {
+  var letters = List<Letter>()
+  for word in text.words() {
+    [byte] = word.bytes else return none
+    letters.push_unique(try exam.parse_letter(byte))
+  }
+
+  if letters.is_empty() { none } else { :credit(letters) }
 }
 
 // Reads `[LAST] [LITERAL] OPTION text`, or the same with ANSWER.

@@ -11,11 +11,7 @@ pub fn print(source: Exam, marks: Marks) -> Text {
     }
   }
 
-  for index, section in source.sections {
-    for question in section.questions() {
-      text.add(item_line(Origin { section: index + 1, number: question.number }, question, marks))
-    }
-  }
+  for (origin, question) in source.questions() { text.add(item_line(origin, question, marks)) }
 
   points = marks.points()
   mean = format_points(marking.mean(points))

@@ -1,6 +1,6 @@
 // Collects an exam as its lines arrive. A mistake inside a section refuses just that section. Any
 // other mistake ends the session, since it's no longer clear what the next lines would mean.
-import ./class { Class, SheetLine }
+import ./class { Class, CorrectionLine, SheetLine }
 import ./exam { Exam, Heading, Section }
 import ./mistake { Mistake, Problem }
 import ./protocol { Command }
@@ -91,7 +91,7 @@ pub fn Session.receive(edit self, bytes: [u8]) -> Response fails Mistake {
 // Counts a line toward the exam's limit or the class's.
 fn Session.count_bytes(edit self, size: Int, command: Command?) {
   match command {
-    some(:sheet(_)) => @class_size += size
+    some(:sheet(_) | :correction(_)) => @class_size += size
     some(:mark) => {}
     else => @size += size
   }
@@ -115,7 +115,7 @@ fn Session.objection(self, command: Command) -> Problem? {
 
   match command {
     :exam(_) => :second_exam
-    :section(_) | :redo(_, _) | :finish | :sheet(_) | :mark => if @open is none {
+    :section(_) | :redo(_, _) | :finish | :sheet(_) | :correction(_) | :mark => if @open is none {
       none
     } else {
       :section_open
@@ -153,6 +153,7 @@ fn Session.run(edit self, take command: Command) -> Response {
       if @class.sheets.size >= max_sheets { fail @mistake(:class_too_large) }
       @class.sheets.push(SheetLine { number: @line, sheet })
     }
+    :correction(correction) => @class.corrections.push(CorrectionLine { number: @line, correction })
   }
 
   :silence
@@ -222,7 +223,8 @@ spec fn has_run(was: Session, now: Session, command: Command) -> Bool {
           and section.title == open.title
           and reading.are_groups_from(section.groups, open.lines)
       }
-    :finish | :sheet(_) | :mark => now.sections == was.sections and now.open == was.open
+    :finish | :sheet(_) | :correction(_) | :mark =>
+      now.sections == was.sections and now.open == was.open
   }
 }
 

@@ -91,7 +91,7 @@ test "FINISH ignores the sheets, wherever they came between sections" {
 }
 
 test "a line about the class comes after EXAM, and outside a section" {
-  line = each("SHEET 1 A Al", "MARK")
+  line = each("SHEET 1 A Al", "CREDIT 1.1 A", "DROP 1.1", "MARK")
   expect replies_to(line) fails Mistake { line: 1, problem: :no_exam }
   expect replies_to("{begin}SECTION a\n{line}") fails Mistake { line: 3, problem: :section_open }
 }
@@ -112,7 +112,8 @@ fn full_session() -> Session {
 
 test "a class has 1 MiB of its own" {
   var session = full_session()
-  (line, problem) = each(("SHEET", Problem.class_too_large), ("#", Problem.too_large))
+  line = each("SHEET", "CREDIT", "DROP", "#")
+  problem: Problem = if line == "#" { :too_large } else { :class_too_large }
   expect session.send(line) fails Mistake { line: 1032, problem }
 }
 
