@@ -151,8 +151,6 @@ pub fn Exam.questions(self) -> List<(Origin, Question)> {
 
 pub fn Exam.question_count(self) -> Int { @sections.sum(section => section.question_count()) }
 
-pub fn Exam.points(self) -> Points { @sections.sum(section => section.points()) }
-
 pub fn format_points(points: Points) -> Text { points.text().without_trailing_zeros() }
 
 pub fn format_letter(letter: Letter) -> Char {

@@ -350,3 +350,58 @@ test "FINISH ignores the class and its corrections, even mistyped ones" with sce
     expect reply.lines() == example_reply.utf8_lossy().lines()[4..]
   })
 }
+
+test "CREDIT gives the points to just the options that it names" with scenarios {
+  with_server(() => {
+    expect mark_example("{three_sheets}CREDIT 1.1 A D\n")
+      == three_marks
+        .replace("points 2 missed 2,3", "points 4 missed 2")
+        .replace("1.1 right 2", "1.1 right 3")
+        .replace("mean 3.67", "mean 4.33")
+    expect mark_example("{three_sheets}CREDIT 1.1 A\n")
+      == three_marks
+        .replace("points 3.5 missed 3,4", "points 1.5 missed 1,3,4")
+        .replace("points 5.5 missed none", "points 3.5 missed 3")
+        .replace("points 2 missed 2,3", "points 4 missed 2")
+        .replace("1.1 right 2", "1.1 right 1")
+        .replace("mean 3.67", "mean 3")
+  })
+}
+
+test "DROP makes a question count for nobody, until a CREDIT replaces it" with scenarios {
+  with_server(() => {
+    expect mark_example("{three_sheets}DROP 1.3\n")
+      == three_marks
+        .replace("points 2 missed 2,3", "points 2 missed 3")
+        .replace("points 3.5", "points 2")
+        .replace("points 5.5", "points 4")
+        .replace("1.3 right 2", "1.3 dropped")
+        .replace("mean 3.67 total 5.5", "mean 2.67 total 4")
+    expect mark_example("{three_sheets}DROP 1.1\nCREDIT 1.1 D\n") == three_marks
+  })
+}
+
+test "a bad CREDIT or DROP is refused at MARK, and nothing is marked" with scenarios {
+  (line, code) = each(("CREDIT 1.2 D", "no_such_option"), ("DROP 2.2", "no_such_question"))
+  with_server(() => {
+    begin_example("a")
+    expect send("a", "{three_sheets}{line}\n") == ""
+    expect send_last("a", "MARK\n").lines().map(reply => reply.cut(':').0) == ["ERR {code} line 35"]
+  })
+}
+
+test "the class may come before its sections, and name what only a REDO adds" with scenarios {
+  with_server(() => {
+    expect send("a", "{heading}CREDIT 1.1 C\nSHEET 2 C Al\nSECTION s\nEND SECTION\nMARK\n")
+      .ends_with("MISSING section 1: send it again with REDO, and then MARK\n")
+
+    question = "QUESTION 1 q\nLAST ANSWER x\nLAST OPTION y\nLAST OPTION z\n"
+    expect send_last("a", "REDO 1 s\n{question}END SECTION\nMARK\n") == accepted + """
+      SCORE version 2 points 1 missed none: Al
+      ITEM 1.1 right 1 blank 0 A 0 B 0 C 1
+      CLASS sheets 1 mean 1 total 1
+      DONE
+
+      """
+  })
+}

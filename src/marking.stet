@@ -3,11 +3,12 @@ import ./class { Class, Sheet }
 import ./exam { Exam, Letter, Origin, Points }
 import ./mistake { Mistake }
 import ./paper { Paper }
+import ./scheme { Scheme }
 import ./scoring { Score, Stencil }
 
 pub data Marks {
   entries: List<Entry>,
-  total: Points,
+  rules: Scheme,
   counts: Map<Choice, Int> = Map(),  // how many students made each choice, on any version
 }
 
@@ -23,7 +24,8 @@ pub data Student {
 }
 
 // Only one version is in memory at a time.
-pub fn mark(source: Exam, written: Class) -> Marks {
+pub fn mark(source: Exam, written: Class) -> Marks fails Mistake {
+  rules = Scheme(source, written.corrections)
   versions = source.heading.versions
   questions = source.question_count()
   entries = written.sheets.map(line => {
@@ -32,7 +34,7 @@ pub fn mark(source: Exam, written: Class) -> Marks {
     }
   })
 
-  var marks = Marks { entries, total: source.points() }, keys = List<List<Letter>>()
+  var marks = Marks { entries, rules }, keys = List<List<Letter>>()
   while keys.size < versions {
     dealt = paper.deal(source, keys)
     marks.add_version(dealt)
@@ -43,7 +45,7 @@ pub fn mark(source: Exam, written: Class) -> Marks {
 }
 
 fn Marks.add_version(edit self, dealt: Paper) {
-  stencil = Stencil(dealt)
+  stencil = Stencil(dealt, @rules)
   for edit entry in @entries {
     if edit entry is :marked(student) and student.sheet.version == dealt.version {
       answers = student.sheet.answers

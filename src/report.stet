@@ -15,7 +15,8 @@ pub fn print(source: Exam, marks: Marks) -> Text {
 
   points = marks.points()
   mean = format_points(marking.mean(points))
-  text.add("CLASS sheets {points.size} mean {mean} total {format_points(marks.total)}\n")
+  total = format_points(marks.rules.total(source))
+  text.add("CLASS sheets {points.size} mean {mean} total {total}\n")
   text
 }
 
@@ -27,7 +28,11 @@ fn student_lines(student: Student) -> Text {
 }
 
 fn item_line(origin: Origin, question: Question, marks: Marks) -> Text {
-  right = "right {marks.count(origin, question.answer)}"
+  right = match marks.rules.ruling(origin, question) {
+    :credit(letters) => "right {letters.sum(letter => marks.count(origin, letter))}"
+    :drop => "dropped"
+  }
+
   options = List.filled_by(question.options.size, letter => {
     "{format_letter(letter)} {marks.count(origin, Letter(letter))}"
   })

@@ -22,8 +22,12 @@ pub fn plain_section(questions: Size, options: Size = 4) -> Section {
   section_of(question.repeat(questions).lines())
 }
 
+pub fn exam_of(sections: [Section], seed: u64 = 1, versions: exam.VersionCount = 4) -> Exam {
+  Exam { heading: Heading { versions, seed, title: "Sample" }, sections }
+}
+
 pub fn papers_of(sections: [Section], seed: u64, versions: exam.VersionCount = 4) -> List<Paper> {
-  source = Exam { heading: Heading { versions, seed, title: "Sample" }, sections }
+  source = exam_of(sections, seed, versions)
   var papers = List<Paper>()
   for _ in 0..versions {
     papers.push(paper.deal(source, papers.map(dealt => dealt.key())))

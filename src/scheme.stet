@@ -1,6 +1,6 @@
 // The marking scheme: which options earn each question's points, after her CREDIT and DROP lines.
 import ./class { CorrectionLine, Ruling }
-import ./exam { Exam, Origin, Question }
+import ./exam { Exam, Origin, Points, Question }
 import ./mistake { Mistake }
 
 pub type Scheme { rulings: Map<Origin, Ruling> }
@@ -27,4 +27,11 @@ pub fn Scheme.new(source: Exam, lines: [CorrectionLine]) -> Scheme fails Mistake
 
 pub fn Scheme.ruling(self, origin: Origin, question: Question) -> Ruling {
   @rulings.get(origin) else :credit([question.answer])
+}
+
+// What the exam is worth without its dropped questions.
+pub fn Scheme.total(self, source: Exam) -> Points {
+  source.questions().sum(((origin, question)) => {
+    if @ruling(origin, question) is :drop { Points.units(0) } else { question.points }
+  })
 }

@@ -1,11 +1,9 @@
-import ./exam { Heading }
 import ./protocol
-import ./samples { plain_section }
+import ./samples { exam_of, plain_section }
 
 // Returns the rulings for 1.1, 1.2 and 2.1. The first two have four options, and the last has 26.
 fn rulings_after(text: Str) -> List<Ruling> {
-  heading = Heading { versions: 1, seed: 1, title: "Sample" }
-  source = Exam { heading, sections: [plain_section(2), plain_section(1, 26)] }
+  source = exam_of([plain_section(2), plain_section(1, 26)])
   var lines = List<CorrectionLine>()
   for index, line in text.lines() {
     some(:correction(correction)) = protocol.parse(line) else panic("not a correction: {line}")

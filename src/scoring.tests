@@ -1,4 +1,6 @@
-import ./samples { papers_of, plain_section, section_of }
+import ./samples { exam_of, papers_of, plain_section, section_of }
+
+fn uncorrected(dealt: Paper) -> Stencil { Stencil(dealt, Scheme(exam_of([]), [])) }
 
 fn answers_from_key(dealt: Paper) -> Text {
   dealt.key().map(letter => "{exam.format_letter(letter)}").join("")
@@ -7,8 +9,8 @@ fn answers_from_key(dealt: Paper) -> Text {
 test "a copy of the key gets every point, in capitals or not" (seed: u64) {
   for dealt in papers_of([plain_section(3), plain_section(2, 26)], seed) {
     answers = answers_from_key(dealt)
-    expect Stencil(dealt).score(answers) == Score { points: 5, missed: [] }
-    expect Stencil(dealt).score(answers.lower_ascii()) == Score { points: 5, missed: [] }
+    expect uncorrected(dealt).score(answers) == Score { points: 5, missed: [] }
+    expect uncorrected(dealt).score(answers.lower_ascii()) == Score { points: 5, missed: [] }
   }
 }
 
@@ -17,7 +19,7 @@ test "a wrong letter, a blank and a letter that isn't there all miss their quest
     section_of(["QUESTION {points} q", "LAST OPTION True", "LAST ANSWER False"])
   })
 
-  stencil = Stencil(papers_of(sections, 1)[0])
+  stencil = uncorrected(papers_of(sections, 1)[0])
   wrong = each("A", "-", "C", "z")
   expect stencil.score("{wrong}BB") == Score { points: 0.25, missed: [1] }
   expect stencil.score("B{wrong}{wrong}") == Score { points: 1, missed: [2, 3] }

@@ -31,10 +31,11 @@ pub const options: listener.Options = listener.Options {
 }
 
 pub fn handle_connection(edit connection: listener.Connection) {
-  job = receive_job(edit connection) catch Mistake(found) {
-    return connection.send("ERR {found.describe()}\n")
-  }
+  do_job(edit connection) catch Mistake(found) { connection.send("ERR {found.describe()}\n") }
+}
 
+fn do_job(edit connection: listener.Connection) {
+  job = receive_job(edit connection)
   match job.class {
     some(written) => send_marks(edit connection, job.exam, written)
     none => send_papers(edit connection, job.exam)
