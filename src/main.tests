@@ -405,3 +405,24 @@ test "the class may come before its sections, and name what only a REDO adds" wi
       """
   })
 }
+
+// The lines that come before the first ITEM.
+fn sheet_lines(lines: Str) -> Text { mark_example(lines).cut_text("ITEM").0 }
+
+test "a sheet that fits another version better is doubted, and keeps its mark" with scenarios {
+  with_server(() => {
+    expect sheet_lines("SHEET 1 CBAD Di\n")
+      == "SCORE version 1 points 1 missed 1,2,3: Di\nDOUBT fits version 2: Di\n"
+  })
+}
+
+test "a doubt needs more than half of the questions that count, and follows CREDIT" with scenarios {
+  sheet = "SHEET 1 CB-- Ed\n"
+  with_server(() => {
+    expect sheet_lines(sheet) == "SCORE version 1 points 0 missed 1,2,3,4: Ed\n"
+    expect sheet_lines("{sheet}DROP 2.1\n")
+      == "SCORE version 1 points 0 missed 1,2,3: Ed\nDOUBT fits version 2: Ed\n"
+    expect sheet_lines("SHEET 1 CBB- Ed\nCREDIT 1.2 B C\n")
+      == "SCORE version 1 points 3 missed 1,4: Ed\nDOUBT fits version 2: Ed\n"
+  })
+}

@@ -20,7 +20,8 @@ pub type Entry = marked(Student) | unmarked(Mistake)
 
 pub data Student {
   sheet: Sheet,
-  score: Score? = none,  // This is none until the sheet's own version has been dealt.
+  score: Score? = none,   // This is none until the sheet's own version has been dealt.
+  right: List<Int> = [],  // how many right answers each version would give it
 }
 
 // Only one version is in memory at a time.
@@ -47,8 +48,10 @@ pub fn mark(source: Exam, written: Class) -> Marks fails Mistake {
 fn Marks.add_version(edit self, dealt: Paper) {
   stencil = Stencil(dealt, @rules)
   for edit entry in @entries {
-    if edit entry is :marked(student) and student.sheet.version == dealt.version {
-      answers = student.sheet.answers
+    :marked(student) = edit entry else continue
+    answers = student.sheet.answers
+    student.right.push(stencil.count_right(answers))
+    if student.sheet.version == dealt.version {
       student.score = stencil.score(answers)
       for at, slot in stencil.slots {
         @counts.increment(Choice { origin: slot.origin, option: slot.item.chosen_by(answers[at]) })
@@ -68,4 +71,13 @@ pub fn Marks.points(self) -> List<Points> {
 
 pub fn mean(points: [Points]) -> Points {
   if points.is_empty() { 0 } else { points.sum().div(points.size, :half_up) }
+}
+
+// Returns the version that a sheet seems to belong to, if that isn't its own. `right` has its right
+// answers on each version, and `questions` is how many aren't dropped.
+pub fn better_version(right: [Int], own: Int, questions: Int) -> Int? {
+  require 1 <= own <= right.size
+
+  best = try right.find_max_by(count => count)  // The first wins a tie.
+  if right[best] > right[own - 1] and right[best] > questions / 2 { best + 1 } else { none }
 }

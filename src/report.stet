@@ -3,10 +3,11 @@ import ./exam { Exam, Letter, Origin, Question, format_letter, format_points }
 import ./marking { Marks, Student }
 
 pub fn print(source: Exam, marks: Marks) -> Text {
+  counted = marks.rules.counted(source)
   var text = ""
   for entry in marks.entries {
     match entry {
-      :marked(student) => text.add(student_lines(student))
+      :marked(student) => text.add(student_lines(student, counted.size))
       :unmarked(found) => text.add("UNMARKED {found.describe()}\n")
     }
   }
@@ -15,16 +16,20 @@ pub fn print(source: Exam, marks: Marks) -> Text {
 
   points = marks.points()
   mean = format_points(marking.mean(points))
-  total = format_points(marks.rules.total(source))
+  total = format_points(counted.sum())
   text.add("CLASS sheets {points.size} mean {mean} total {total}\n")
   text
 }
 
-fn student_lines(student: Student) -> Text {
+// `questions` is how many aren't dropped.
+fn student_lines(student: Student, questions: Int) -> Text {
   sheet = student.sheet
   score = student.score else panic("every version was dealt")
+  points = format_points(score.points)
   missed = if score.missed.is_empty() { "none" } else { score.missed.map(n => "{n}").join(",") }
-  "SCORE version {sheet.version} points {format_points(score.points)} missed {missed}: {sheet.name}\n"
+  line = "SCORE version {sheet.version} points {points} missed {missed}: {sheet.name}\n"
+  better = marking.better_version(student.right, sheet.version, questions) else return line
+  "{line}DOUBT fits version {better}: {sheet.name}\n"
 }
 
 fn item_line(origin: Origin, question: Question, marks: Marks) -> Text {

@@ -29,9 +29,9 @@ pub fn Scheme.ruling(self, origin: Origin, question: Question) -> Ruling {
   @rulings.get(origin) else :credit([question.answer])
 }
 
-// What the exam is worth without its dropped questions.
-pub fn Scheme.total(self, source: Exam) -> Points {
-  source.questions().sum(((origin, question)) => {
-    if @ruling(origin, question) is :drop { Points.units(0) } else { question.points }
+// Returns the points of each question that isn't dropped.
+pub fn Scheme.counted(self, source: Exam) -> List<Points> {
+  source.questions().filter_map(((origin, question)) => {
+    if @ruling(origin, question) is :drop { none } else { some(question.points) }
   })
 }

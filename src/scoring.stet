@@ -42,6 +42,17 @@ pub fn Stencil.score(self, answers: [u8]) -> Score {
   Score { points, missed }
 }
 
+pub fn Stencil.count_right(self, answers: [u8]) -> Int {
+  require answers.size == @slots.size
+
+  var count = 0
+  for at, slot in @slots {
+    if slot.is_right(answers[at]) { count += 1 }
+  }
+
+  count
+}
+
 fn Slot.is_right(self, answer: u8) -> Bool {
   @ruling is :credit(options) and @item.chosen_by(answer) is some(chosen) and options.has(chosen)
 }
