@@ -4,6 +4,7 @@ import sha256 { sha256 }
 import tasks
 import server/scenarios { checkpoint, send_sigterm, wait, write_bytes }
 import ./audit { ExamPlan }
+import ./by_hand { ClassPlan }
 
 fn with_server(scenario: fn()) {
   scenarios.run(main, settings: ["--listen", "127.0.0.1:8090"], scenario)
@@ -424,5 +425,41 @@ test "a doubt needs more than half of the questions that count, and follows CRED
       == "SCORE version 1 points 0 missed 1,2,3: Ed\nDOUBT fits version 2: Ed\n"
     expect sheet_lines("SHEET 1 CBB- Ed\nCREDIT 1.2 B C\n")
       == "SCORE version 1 points 3 missed 1,4: Ed\nDOUBT fits version 2: Ed\n"
+  })
+}
+
+test "any class gets the marks that it would by hand, from the printed papers" (plan: ClassPlan)
+    with scenarios {
+  with_server(() => {
+    printed = send_last("a", "{plan.exam()}FINISH\n")
+    (lines, marks) = plan.mark(by_hand.read_papers(printed))
+    expect send_last("b", "{plan.exam()}{lines}MARK\n") == "{printed.cut_text("VERSION").0}{marks}"
+  })
+}
+
+test "students who chose the same options get the same points" (plan: ClassPlan, picks: List<u8>)
+    with scenarios {
+  with_server(() => {
+    papers = by_hand.read_papers(send_last("a", "{plan.exam()}FINISH\n"))
+    reply = send_last("b", "{plan.exam()}{plan.like_minded(papers, picks)}MARK\n")
+    scores = reply.lines().filter(line => line.starts_with("SCORE "))
+    expect scores.size == plan.versions
+    expect Set.of(scores.map(line => Text(line.words().list()[4]))).size == 1
+  })
+}
+
+test "a copy of any exam's printed key misses nothing" (plan: ExamPlan) with scenarios {
+  text = audit.write(plan).text
+  with_server(() => {
+    var sheets = "", scores = ""
+    for index, printed in send_last("a", text).split_text("VERSION ")[1..] {
+      keys = printed.split_text("\nKEY ")[1..].map(line => Text(line.words().list()[1]))
+      total = printed.split_text("\nTOTAL ")[1].cut('\n').0
+      sheets.add("SHEET {index + 1} {keys.join("")} Al\n")
+      scores.add("SCORE version {index + 1} points {total} missed none: Al\n")
+    }
+
+    expect send_last("b", text.replace("FINISH\n", "{sheets}MARK\n"))
+      .contains("\n{scores}ITEM 1.1 ")
   })
 }
