@@ -1,6 +1,7 @@
 #!/usr/bin/env python3
 """Tries the built server over real sockets. PROGRAM is its path, and PORT is a free port."""
 import os
+import re
 import socket
 import subprocess
 from concurrent.futures import ThreadPoolExecutor
@@ -8,6 +9,8 @@ from concurrent.futures import ThreadPoolExecutor
 PORT = int(os.environ["PORT"])
 MAX_EXAM_SIZE = 256 << 10
 MAX_LINE_SIZE = 16 << 10
+MAX_CLASS_SIZE = 1 << 20
+MAX_SHEETS = 5000
 SHORT_QUESTION = "QUESTION 1 q\nANSWER x\nOPTION y\n"
 
 
@@ -44,18 +47,58 @@ def check_last_line_ending():
                 assert ask(text + line + ending) == expected, (start, size, ending)
 
 
+def keys_in(reply):
+    """Returns each version's printed key, as a sheet's answers."""
+    papers = "\n".join(reply).split("\nVERSION ")[1:]
+    return ["".join(re.findall(r"^KEY \d+ (.)", paper, re.M)) for paper in papers]
+
+
+def copied_sheets(keys, count):
+    return "".join(f"SHEET {at % 26 + 1} {keys[at % 26]} S{at}\n" for at in range(count))
+
+
+def check_full_marks(exam, keys, count):
+    """Sheets that copy their own version's key miss nothing. Each question is worth a point."""
+    total = len(keys[0])
+    reply = ask(f"{exam}{copied_sheets(keys, count)}MARK\n")
+    assert reply[-2:] == [f"CLASS sheets {count} mean {total} total {total}", "DONE"], reply[-1]
+    assert reply[-2 - total - count : -2 - total] == [
+        f"SCORE version {at % 26 + 1} points {total} missed none: S{at}" for at in range(count)
+    ]
+
+
+def check_costliest_classes(exam, questions):
+    """Fills the class's 1 MiB with the lines that take the most memory for their size."""
+    blank = f"SHEET 1 {'-' * questions} ".ljust(MAX_CLASS_SIZE // MAX_SHEETS, "x") + "x\n"
+    for line, ending in [
+        (blank, "DONE"),
+        ("DROP 1.1\n", "DONE"),
+        ("CREDIT 1.1 A\n", "DONE"),
+        ("DROP\n", "ERR no_such_question"),
+    ]:
+        lines = line * (MAX_CLASS_SIZE // len(line))
+        head, sections = exam.split("\n", 1)
+        for text in [exam + lines, f"{head}\n{lines}{sections}"]:
+            last = ask(f"{text}MARK\n")[-1]
+            assert last.startswith(ending), (line[:20], last[:80])
+
+
 def check_largest(question, versions=26, start=""):
-    """Fills an exam with copies of one question, and expects all of them in every version."""
+    """Fills an exam with copies of one question, expects all of them in every version, and marks it."""
     head = f"EXAM {versions} 1 Large\nSECTION s\n{start}"
     tail = "END SECTION\nFINISH\n"
     count = (MAX_EXAM_SIZE - len(head) - len(tail)) // len(question)
-    reply = ask(head + question * count + tail)
+    exam = f"{head}{question * count}END SECTION\n"
+    reply = ask(exam + "FINISH\n")
     assert reply[-1] == "DONE", reply[-1]
     assert reply.count(f"TOTAL {count}") == versions
     origins = [line.split()[3] for line in reply if line.startswith("KEY ")]
     assert len(origins) == count * versions
     for at in range(0, len(origins), count):
         assert len(set(origins[at : at + count])) == count
+
+    check_full_marks(exam.ljust(MAX_EXAM_SIZE - 1, "#") + "\n", keys_in(reply), 100)
+    check_costliest_classes(exam, count)
 
 
 def check_largest_shapes():
@@ -65,6 +108,17 @@ def check_largest_shapes():
     check_largest(SHORT_QUESTION + "OPTION A&B\n" * 24)
     check_largest(SHORT_QUESTION + "OPTION " + "A,B," * 2048 + "A or B\n")
     check_largest(SHORT_QUESTION, start="PASSAGE p\n" + "MORE\n" * 50_000)
+
+
+def check_largest_class():
+    question = SHORT_QUESTION + "OPTION z\n" * 2
+    exam = f"EXAM 26 1 Large\nSECTION s\n{question * 150}END SECTION\n"
+    keys = keys_in(ask(exam + "FINISH\n"))
+    check_full_marks(exam, keys, MAX_SHEETS)
+    line = exam.count("\n") + MAX_SHEETS + 1
+    for count in [MAX_SHEETS + 1, 2 * MAX_SHEETS]:
+        last = ask(f"{exam}{copied_sheets(keys, count)}MARK\n")[-1]
+        assert last.startswith(f"ERR too_large line {line}: there may be at most 5,000 sheets"), last
 
 
 def check_unread_replies():
@@ -77,12 +131,16 @@ def check_unread_replies():
     assert reply[-1] == "DONE", reply[-1]
     assert sum(line.startswith("CHECK ") for line in reply) == count * 50 * 26
 
+    drops = "DROP 1.1\r\n" * (MAX_CLASS_SIZE // len("DROP 1.1\n"))
+    assert ask(text.replace("FINISH", f"{drops}MARK"), buffer_size=4096)[-1] == "DONE"
+
 
 def check_many_teachers():
     exams = [
         f"EXAM 4 {seed} Quiz\nSECTION s\n{SHORT_QUESTION * 50}END SECTION\nFINISH\n"
         for seed in range(100)
     ]
+    exams += [exam.replace("FINISH", f"SHEET 2 {'AB' * 25} Al\nMARK") for exam in exams]
     with ThreadPoolExecutor(16) as pool:
         assert list(pool.map(ask, exams)) == [ask(exam) for exam in exams]
 
@@ -95,6 +153,7 @@ try:
     check_end_of_input()
     check_last_line_ending()
     check_largest_shapes()
+    check_largest_class()
     check_unread_replies()
     check_many_teachers()
     server.terminate()
