@@ -26,7 +26,8 @@ fn student_lines(student: Student, questions: Int) -> Text {
   sheet = student.sheet
   score = student.score else panic("every version was dealt")
   points = format_points(score.points)
-  missed = if score.missed.is_empty() { "none" } else { score.missed.map(n => "{n}").join(",") }
+  numbers = score.missed()
+  missed = if numbers.is_empty() { "none" } else { numbers.map(n => "{n}").join(",") }
   line = "SCORE version {sheet.version} points {points} missed {missed}: {sheet.name}\n"
   better = marking.better_version(student.right, sheet.version, questions) else return line
   "{line}DOUBT fits version {better}: {sheet.name}\n"

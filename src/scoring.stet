@@ -10,8 +10,11 @@ pub type Stencil { pub readonly slots: List<Slot> }
 
 pub data Slot { origin: Origin, item: Item, ruling: Ruling }
 
-// `missed` has the paper's own question numbers, and leaves out dropped questions.
-pub data Score { points: Points, missed: List<Int> }
+pub type Verdict = right | missed | dropped
+
+// It has a verdict for each question, in the paper's order. A list of the missed questions' numbers
+// could take eight times the memory.
+pub data Score { points: Points, verdicts: List<Verdict> }
 
 pub fn Stencil.new(dealt: Paper, rules: Scheme) -> Stencil {
   var slots = List<Slot>()
@@ -30,16 +33,14 @@ pub fn Stencil.new(dealt: Paper, rules: Scheme) -> Stencil {
 pub fn Stencil.score(self, answers: [u8]) -> Score {
   require answers.size == @slots.size
 
-  var points: Points = 0, missed = List<Int>()
+  var points: Points = 0, verdicts = List<Verdict>()
   for at, slot in @slots {
-    if slot.is_right(answers[at]) {
-      points += slot.item.question.points
-    } else if slot.ruling is not :drop {
-      missed.push(at + 1)
-    }
+    verdict = slot.judge(answers[at])
+    if verdict is :right { points += slot.item.question.points }
+    verdicts.push(verdict)
   }
 
-  Score { points, missed }
+  Score { points, verdicts }
 }
 
 pub fn Stencil.count_right(self, answers: [u8]) -> Int {
@@ -47,12 +48,23 @@ pub fn Stencil.count_right(self, answers: [u8]) -> Int {
 
   var count = 0
   for at, slot in @slots {
-    if slot.is_right(answers[at]) { count += 1 }
+    if slot.judge(answers[at]) is :right { count += 1 }
   }
 
   count
 }
 
-fn Slot.is_right(self, answer: u8) -> Bool {
-  @ruling is :credit(options) and @item.chosen_by(answer) is some(chosen) and options.has(chosen)
+fn Slot.judge(self, answer: u8) -> Verdict {
+  :credit(options) = @ruling else return :dropped
+  if @item.chosen_by(answer) is some(chosen) and options.has(chosen) { :right } else { :missed }
+}
+
+// Returns the paper's numbers for the questions that were wrong or blank.
+pub fn Score.missed(self) -> List<Int> {
+  var numbers = List<Int>()
+  for at, verdict in @verdicts {
+    if verdict is :missed { numbers.push(at + 1) }
+  }
+
+  numbers
 }

@@ -2,6 +2,12 @@ import ./samples { exam_of, papers_of, plain_section, section_of }
 
 fn uncorrected(dealt: Paper) -> Stencil { Stencil(dealt, Scheme(exam_of([]), [])) }
 
+// Returns the points and the numbers of the missed questions.
+fn Stencil.outcome(self, answers: Str) -> (Points, List<Int>) {
+  score = @score(answers)
+  (score.points, score.missed())
+}
+
 fn answers_from_key(dealt: Paper) -> Text {
   dealt.key().map(letter => "{exam.format_letter(letter)}").join("")
 }
@@ -9,8 +15,8 @@ fn answers_from_key(dealt: Paper) -> Text {
 test "a copy of the key gets every point, in capitals or not" (seed: u64) {
   for dealt in papers_of([plain_section(3), plain_section(2, 26)], seed) {
     answers = answers_from_key(dealt)
-    expect uncorrected(dealt).score(answers) == Score { points: 5, missed: [] }
-    expect uncorrected(dealt).score(answers.lower_ascii()) == Score { points: 5, missed: [] }
+    expect uncorrected(dealt).outcome(answers) == (5, [])
+    expect uncorrected(dealt).outcome(answers.lower_ascii()) == (5, [])
   }
 }
 
@@ -21,6 +27,6 @@ test "a wrong letter, a blank and a letter that isn't there all miss their quest
 
   stencil = uncorrected(papers_of(sections, 1)[0])
   wrong = each("A", "-", "C", "z")
-  expect stencil.score("{wrong}BB") == Score { points: 0.25, missed: [1] }
-  expect stencil.score("B{wrong}{wrong}") == Score { points: 1, missed: [2, 3] }
+  expect stencil.outcome("{wrong}BB") == (0.25, [1])
+  expect stencil.outcome("B{wrong}{wrong}") == (1, [2, 3])
 }

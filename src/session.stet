@@ -147,8 +147,8 @@ fn Session.run(edit self, take command: Command) -> Response {
       open.lines.push(reading.Line { number: @line, content })
     }
     :end_section => return :reply(@end_section())
-    :finish => return @finish("FINISH", none)
-    :mark => return @finish("MARK", @class)
+    :finish => return @finish(is_marking: false)
+    :mark => return @finish(is_marking: true)
     :sheet(sheet) => {
       if @class.sheets.size >= max_sheets { fail @mistake(:class_too_large) }
       @class.sheets.push(SheetLine { number: @line, sheet })
@@ -179,13 +179,18 @@ fn Session.end_section(edit self) -> Text {
 
 // No papers or marks are made while a section is missing, since a client that pipes in a file may
 // not have looked at the replies.
-fn Session.finish(self, command: Str, class: Class?) -> Response {
+fn Session.finish(edit self, is_marking: Bool) -> Response {
   if @sections.is_empty() { fail @mistake(:no_sections) }
   if @sections.find(none) is some(index) {
+    command = if is_marking { "MARK" } else { "FINISH" }
     return :reply("MISSING section {index + 1}: send it again with REDO, and then {command}\n")
   }
 
   heading = @heading else panic("EXAM comes first")
+
+  // The class is moved, since a copy of the largest would take a quarter of the connection's
+  // memory.
+  class: Class? = if is_marking { replace(edit @class, Class {}) } else { none }
   :finished(Job {
     exam: Exam { heading, sections: @sections.filter_map(section => section) },
     class,

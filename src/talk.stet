@@ -19,7 +19,8 @@ const max_line_size = 16 << 10
 // A client may send everything before it reads any reply, with two bytes for each line ending.
 const max_unread_size = 2 * (session.max_exam_size + session.max_class_size)
 
-// The costliest exam that fits is all references, and takes about half of this (see test/run.py).
+// The costliest exam that fits is all references, and takes about half of this, or under three
+// quarters with the costliest class (see test/run.py).
 const max_memory = 48 << 20
 
 pub const options: listener.Options = listener.Options {

@@ -107,6 +107,7 @@ def check_largest_shapes():
     check_largest(SHORT_QUESTION + "OPTION b\n" * 24)
     check_largest(SHORT_QUESTION + "OPTION A&B\n" * 24)
     check_largest(SHORT_QUESTION + "OPTION " + "A,B," * 2048 + "A or B\n")
+    check_largest(SHORT_QUESTION + "OPTION " + "A,B," * 242 + "A or B\n")
     check_largest(SHORT_QUESTION, start="PASSAGE p\n" + "MORE\n" * 50_000)
 
 
