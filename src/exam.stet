@@ -45,6 +45,9 @@ pub spec fn capital(letter: Int) -> [u8] {
   if 0 <= letter < 26 { ["ABCDEFGHIJKLMNOPQRSTUVWXYZ".bytes[letter]] } else { [] }
 }
 
+// Whether the character is this letter, capital or small.
+pub spec fn is_written(byte: u8, letter: Int) -> Bool { [byte.upper_ascii()] == capital(letter) }
+
 pub data Question {
   number: Size,      // its place in the section as she wrote it, from 1
   text: List<Text>,  // a line at a time
@@ -161,6 +164,8 @@ pub fn format_letter(letter: Letter) -> Char {
 
 // Reads a capital or a small letter.
 pub fn parse_letter(byte: u8) -> Letter? {
+  claim every letter in 0..max_options { (result == letter) == is_written(byte, letter) }
+
   match byte {
     'A'..='Z' => Letter(byte - 'A')
     'a'..='z' => Letter(byte - 'a')

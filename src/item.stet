@@ -77,7 +77,18 @@ fn Item.letters_named_by(self, letter: Letter) -> List<Letter> {
 
 // Returns the teacher's letter for the option that a student chose by writing this character, or
 // none if it's a blank or a letter that the question doesn't have.
-pub fn Item.chosen_by(self, answer: u8) -> Letter? { @order.get(try exam.parse_letter(answer)) }
+pub fn Item.chosen_by(self, answer: u8) -> Letter? {
+  claim every letter, written in @order { (result == written) == exam.is_written(answer, letter) }
+  claim if result is some(written) { @order.has(written) }
+  claim (result == @question.answer) == exam.is_written(answer, @key)
+
+  letter = try exam.parse_letter(answer)
+  prove every other, written in @order { (@order.get(letter) == written) == (other == letter) } by {
+    one_place(@order, letter, other)
+  }
+
+  @order.get(letter)
+}
 
 // Returns the letter on the paper for the option that the teacher wrote at `written`.
 fn place_of(order: [Letter], written: Letter) -> Letter {
@@ -85,4 +96,10 @@ fn place_of(order: [Letter], written: Letter) -> Letter {
   claim result < order.size and order[result] == written
 
   order.find(written) else never
+}
+
+proof fn one_place(order: [Letter], first: Int, second: Int) {
+  claim if 0 <= first < order.size and 0 <= second < order.size and order[first] == order[second] {
+    first == second or order.count_of(order[first]) > 1
+  }
 }

@@ -37,6 +37,8 @@ pub fn mark(source: Exam, written: Class) -> Marks fails Mistake {
 
   var marks = Marks { entries, rules }, keys = List<List<Letter>>()
   while keys.size < versions {
+    invariant every earlier in keys { earlier.size == source.size() }
+
     dealt = paper.deal(source, keys)
     marks.add_version(dealt)
     keys.push(dealt.key())
@@ -70,13 +72,27 @@ pub fn Marks.points(self) -> List<Points> {
 }
 
 pub fn mean(points: [Points]) -> Points {
+  // It's within half a hundredth of the exact mean, and a half goes up.
+  spec sum = points.sum(each => each.units)
+  claim if points.is_empty() { result == 0 }
+  claim if points.size > 0 and sum >= 0 {
+    (2 * result.units - 1) * points.size <= 2 * sum < (2 * result.units + 1) * points.size
+  }
+
   if points.is_empty() { 0 } else { points.sum().div(points.size, :half_up) }
 }
 
 // Returns the version that a sheet seems to belong to, if that isn't its own. `right` has its right
 // answers on each version, and `questions` is how many aren't dropped.
 pub fn better_version(right: [Int], own: Int, questions: Int) -> Int? {
-  require 1 <= own <= right.size
+  require 1 <= own <= right.size, questions >= 0
+  claim (result is not none)
+    == any count in right { count > right[own - 1] and 2 * count > questions }
+  claim if result is some(version) {
+    1 <= version <= right.size and version != own and every at, count in right {
+      if at < version - 1 { count < right[version - 1] } else { count <= right[version - 1] }
+    }
+  }
 
   best = try right.find_max_by(count => count)  // The first wins a tie.
   if right[best] > right[own - 1] and right[best] > questions / 2 { best + 1 } else { none }

@@ -3,15 +3,22 @@ import ./class { CorrectionLine, Ruling }
 import ./exam { Exam, Origin, Points, Question }
 import ./mistake { Mistake }
 
-pub type Scheme { rulings: Map<Origin, Ruling> }
+pub type Scheme { pub readonly rulings: Map<Origin, Ruling> }
 
 // Fails at the first line that's mistyped or names what isn't there, even if a later one replaces
 // it.
 pub fn Scheme.new(source: Exam, lines: [CorrectionLine]) -> Scheme fails Mistake {
+  // The last line for a question stands, and no line touches another question.
+  claim if succeeds {
+    every origin: Origin { result.rulings.get(origin) == last_ruling(lines, origin) }
+  }
+
   option_counts =
     Map.of(source.questions(), ((origin, question)) => (origin, question.options.size))
   var rulings = Map<Origin, Ruling>()
-  for CorrectionLine { number: line, correction } in lines {
+  for at, CorrectionLine { number: line, correction } in lines {
+    invariant every named: Origin { rulings.get(named) == last_ruling(lines[..at], named) }
+
     origin = correction.origin else fail Mistake { line, problem: :no_such_question }
     options = option_counts.get(origin) else fail Mistake { line, problem: :no_such_question }
     ruling = correction.ruling else fail Mistake { line, problem: :bad_credit }
@@ -26,6 +33,12 @@ pub fn Scheme.new(source: Exam, lines: [CorrectionLine]) -> Scheme fails Mistake
 }
 
 pub fn Scheme.ruling(self, origin: Origin, question: Question) -> Ruling {
+  claim if @rulings.get(origin) is some(ruling) {
+    result == ruling
+  } else {
+    result is :credit([only]) and only == question.answer
+  }
+
   @rulings.get(origin) else :credit([question.answer])
 }
 
@@ -34,4 +47,10 @@ pub fn Scheme.counted(self, source: Exam) -> List<Points> {
   source.questions().filter_map(((origin, question)) => {
     if @ruling(origin, question) is :drop { none } else { some(question.points) }
   })
+}
+
+spec fn last_ruling(lines: [CorrectionLine], origin: Origin) -> Ruling? {
+  last = lines.last() else return none
+  if last.correction.origin == origin { return last.correction.ruling }
+  last_ruling(lines[..lines.size - 1], origin)
 }

@@ -48,6 +48,17 @@ pub fn Session.receive(edit self, bytes: [u8]) -> Response fails Mistake {
     @sections == old @sections and @open == old @open
   }
 
+  // Each line about the class is kept with its number until MARK, which gets all of them.
+  claim if succeeds and protocol.parse(bytes) returns command {
+    if result is :finished(job) {
+      job.class == if command is some(:mark) { some(old @class) } else { none }
+    } else {
+      has_collected(old @class, @class, @line, command)
+    }
+  }
+
+  claim if succeeds and protocol.parse(bytes) fails _ { @class == old @class }
+
   claim if succeeds { @line == old @line + 1 }
   claim old @heading is none or @heading == old @heading
 
@@ -230,6 +241,16 @@ spec fn has_run(was: Session, now: Session, command: Command) -> Bool {
       }
     :finish | :sheet(_) | :correction(_) | :mark =>
       now.sections == was.sections and now.open == was.open
+  }
+}
+
+spec fn has_collected(was: Class, now: Class, number: Int, command: Command?) -> Bool {
+  match command {
+    some(:sheet(sheet)) => now.corrections == was.corrections
+      and now.sheets == was.sheets + [SheetLine { number, sheet }]
+    some(:correction(correction)) => now.sheets == was.sheets
+      and now.corrections == was.corrections + [CorrectionLine { number, correction }]
+    else => now == was
   }
 }
 
