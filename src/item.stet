@@ -98,7 +98,7 @@ fn place_of(order: [Letter], written: Letter) -> Letter {
   order.find(written) else never
 }
 
-proof fn one_place(order: [Letter], first: Int, second: Int) {
+pub proof fn one_place(order: [Letter], first: Int, second: Int) {
   claim if 0 <= first < order.size and 0 <= second < order.size and order[first] == order[second] {
     first == second or order.count_of(order[first]) > 1
   }
