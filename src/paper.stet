@@ -28,6 +28,14 @@ spec fn Part.is_version_of(self, section: Section) -> Bool {
     and every block in @blocks { section.has_group(block.passage, block.questions()) }
 }
 
+pub spec fn are_versions_of(parts: [Part], sections: [Section]) -> Bool {
+  parts.size == sections.size and every at, section in sections { parts[at].is_version_of(section) }
+}
+
+pub spec fn questions_in(blocks: [Block]) -> [Question] {
+  blocks.flat_map(block => block.items).map(item => item.question)
+}
+
 pub fn Paper.points(self) -> Points {
   claim result.units == @parts.sum(part => worth_in(part.blocks))
 
@@ -45,8 +53,7 @@ pub fn deal(source: Exam, earlier_keys: [List<Letter>]) -> Paper {
   proved require every key in earlier_keys { key.size == source.size() }
   claim result.version == earlier_keys.size + 1 and result.title == source.heading.title
   claim result.key().size == source.size()
-  claim result.parts.size == source.sections.size
-  claim every at, section in source.sections { result.parts[at].is_version_of(section) }
+  claim are_versions_of(result.parts, source.sections)
   claim result.points().units == source.sections.sum(section => section.worth())
 
   version = earlier_keys.size + 1
@@ -107,4 +114,28 @@ fn lay_out(section: Section, keys: [Letter], edit rng: random.Rng) -> Part {
 // reorder the questions of another.
 fn generator(seed: u64, version: Int, section: Size) -> random.Rng {
   random.stream(seed, section * exam.max_versions + version)
+}
+
+// Two papers of one exam have the same questions in each part.
+pub proof fn same_questions(first: [Part], second: [Part], sections: [Section], at: Int) {
+  require are_versions_of(first, sections), are_versions_of(second, sections)
+  require 0 <= at < sections.size
+  claim is_permutation(questions_in(first[at].blocks), questions_in(second[at].blocks))
+
+  prove every question: Question {
+    questions_in(first[at].blocks).count_of(question)
+      == questions_in(second[at].blocks).count_of(question)
+  } by {
+    copies_in_blocks(first[at].blocks, question)
+    copies_in_blocks(second[at].blocks, question)
+  }
+}
+
+proof fn copies_in_blocks(blocks: [Block], question: Question) {
+  claim questions_in(blocks).count_of(question) == copies_in(blocks, question)
+
+  last = blocks.last() else return
+  earlier = blocks[..blocks.size - 1]
+  copies_in_blocks(earlier, question)
+  prove questions_in(blocks) == questions_in(earlier) + last.questions()
 }

@@ -1,8 +1,8 @@
 // Scores one student's answers against one paper.
 import ./class { Ruling }
-import ./exam { Letter, Origin, Points, is_written }
+import ./exam { Exam, Letter, Origin, Points, Question, is_written }
 import ./item { Item }
-import ./paper { Block, Paper, Part }
+import ./paper { Block, Paper, Part, are_versions_of, questions_in }
 import ./scheme { Scheme }
 
 // A paper's questions in their printed order, ready to lay over a sheet.
@@ -99,6 +99,38 @@ pub fn Score.missed(self) -> List<Int> {
   numbers
 }
 
+// Students who chose the same options get the same points, whichever versions they sat. `choices`
+// has her letter for the option that both chose, at each question that they didn't leave blank.
+pub proof fn same_options_get_same_points(
+  source: Exam,
+  rules: Scheme,
+  choices: Map<Origin, Letter>,
+  first: Paper,
+  first_answers: List<u8>,
+  second: Paper,
+  second_answers: List<u8>,
+) {
+  require are_versions_of(first.parts, source.sections)
+  require are_versions_of(second.parts, source.sections)
+
+  spec one = Stencil(first, rules)
+  spec other = Stencil(second, rules)
+  claim if shows(one.slots, first_answers, choices)
+      and shows(other.slots, second_answers, choices) {
+    one.score(first_answers).points == other.score(second_answers).points
+  }
+
+  earned_by_choices(one.slots, first_answers, rules, choices)
+  earned_by_choices(other.slots, second_answers, rules, choices)
+  prove every at in 0..first.parts.size {
+    is_permutation(questions_in(first.parts[at].blocks), questions_in(second.parts[at].blocks))
+  } by {
+    paper.same_questions(first.parts, second.parts, source.sections, at)
+  }
+
+  same_worth(one.slots, first.parts, other.slots, second.parts, rules, choices)
+}
+
 // What follows says what a sheet has earned, and never runs.
 
 // The slots are the parts' items in order, each named as in its KEY line.
@@ -135,6 +167,96 @@ spec fn earned(slots: [Slot], answers: [u8]) -> Int {
   answer = answers.last() else return 0
   earned(slots[..slots.size - 1], answers[..answers.size - 1])
     + if last.earns(answer) { last.item.question.points.units } else { 0 }
+}
+
+// Whether these answers, on this paper, make just these choices.
+spec fn shows(slots: [Slot], answers: [u8], choices: Map<Origin, Letter>) -> Bool {
+  answers.size == slots.size
+    and every at, slot in slots { slot.item.chosen_by(answers[at]) == choices.get(slot.origin) }
+}
+
+// What the choice at one question earns, which has nothing to do with any paper.
+spec fn worth(
+  rules: Scheme,
+  choices: Map<Origin, Letter>,
+  origin: Origin,
+  question: Question,
+) -> Int {
+  chosen = choices.get(origin) else return 0
+  is_credited = match rules.rulings.get(origin) {
+    some(:credit(options)) => options.has(chosen)
+    some(:drop) => false
+    none => chosen == question.answer
+  }
+
+  if is_credited { question.points.units } else { 0 }
+}
+
+spec fn worth_in(slots: [Slot], rules: Scheme, choices: Map<Origin, Letter>) -> Int {
+  slots.sum(slot => worth(rules, choices, slot.origin, slot.item.question))
+}
+
+proof fn earned_by_choices(
+  slots: [Slot],
+  answers: [u8],
+  rules: Scheme,
+  choices: Map<Origin, Letter>,
+) {
+  require follow(slots, rules)
+  claim if shows(slots, answers, choices) {
+    earned(slots, answers) == worth_in(slots, rules, choices)
+  }
+
+  if slots.is_empty() or answers.is_empty() { return }
+  earned_by_choices(slots[..slots.size - 1], answers[..answers.size - 1], rules, choices)
+}
+
+proof fn same_worth(
+  one: [Slot],
+  first: [Part],
+  other: [Slot],
+  second: [Part],
+  rules: Scheme,
+  choices: Map<Origin, Letter>,
+) {
+  require are_slots_of(one, first), are_slots_of(other, second), first.size == second.size
+  require every at in 0..first.size {
+    is_permutation(questions_in(first[at].blocks), questions_in(second[at].blocks))
+  }
+
+  claim worth_in(one, rules, choices) == worth_in(other, rules, choices)
+
+  if first.is_empty() { return }
+  last = first.size - 1
+  start = one.size - questions_in(first[last].blocks).size
+  other_start = other.size - questions_in(second[last].blocks).size
+  same_worth(one[..start], first[..last], other[..other_start], second[..last], rules, choices)
+  prove one[start..].map(slot => slot.item.question) == questions_in(first[last].blocks)
+  prove other[other_start..].map(slot => slot.item.question) == questions_in(second[last].blocks)
+  same_worth_in_part(one[start..], other[other_start..], first.size, rules, choices)
+}
+
+proof fn same_worth_in_part(
+  one: [Slot],
+  other: [Slot],
+  section: Int,
+  rules: Scheme,
+  choices: Map<Origin, Letter>,
+) {
+  spec first = one.map(slot => slot.item.question)
+  spec second = other.map(slot => slot.item.question)
+
+  require is_permutation(first, second)
+  require every slot in one + other {
+    slot.origin.section == section and slot.origin.number == slot.item.question.number
+  }
+
+  claim worth_in(one, rules, choices) == worth_in(other, rules, choices)
+
+  head = one.first() else return
+  permutation_sum(first, second, question => {
+    worth(rules, choices, Origin { ..head.origin, number: question.number }, question)
+  })
 }
 
 proof fn keys_of_slots(slots: [Slot], parts: [Part]) {
