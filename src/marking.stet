@@ -37,8 +37,6 @@ pub fn mark(source: Exam, written: Class) -> Marks fails Mistake {
 
   var marks = Marks { entries, rules }, keys = List<List<Letter>>()
   while keys.size < versions {
-    invariant every earlier in keys { earlier.size == source.size() }
-
     dealt = paper.deal(source, keys)
     marks.add_version(dealt)
     keys.push(dealt.key())

@@ -126,6 +126,7 @@ pub proof fn same_questions(first: [Part], second: [Part], sections: [Section], 
     questions_in(first[at].blocks).count_of(question)
       == questions_in(second[at].blocks).count_of(question)
   } by {
+    // Each side has as many copies as the section does.
     copies_in_blocks(first[at].blocks, question)
     copies_in_blocks(second[at].blocks, question)
   }

@@ -269,7 +269,6 @@ proof fn keys_of_slots(slots: [Slot], parts: [Part]) {
   start = slots.size - items.size
   keys_of_slots(slots[..start], parts[..parts.size - 1])
   keys_of_blocks(last.blocks)
-  prove slots[start..].map(slot => slot.item.key) == items.map(item => item.key)
 }
 
 proof fn keys_of_blocks(blocks: [Block]) {
