@@ -1,6 +1,6 @@
 # Exam Versions and Keys
 
-A TCP server that turns a teacher's multiple-choice questions into several shuffled papers, each with its answer key and point total. It spreads the correct answers across the letters, and rewrites options such as "both A and C" to fit. It saves nothing: the same questions and seed give the same papers again.
+A TCP server that turns a teacher's multiple-choice questions into several shuffled papers, each with its answer key and point total. It spreads the correct answers across the letters, and rewrites options such as "both A and C" to fit. It saves nothing: the same questions and seed give the same papers again, which is also how it [marks your students' answer sheets](#marking-answer-sheets).
 
     stet build
     tmp/main --listen 127.0.0.1:7070
@@ -29,7 +29,7 @@ A connection carries one exam, as lines of UTF-8. Blank lines, and lines that be
 | `REDO number title` … `END SECTION` | Replaces a section that you've already sent. |
 | `FINISH` | Asks for the papers. |
 
-A line may have 16 KiB, and an exam 500 sections and 256 KiB.
+A line may have 16 KiB, and an exam 500 sections and 256 KiB. The lines for [marking](#marking-answer-sheets) are below.
 
 ### Options that name other options
 - An option that only names others in plain words is rewritten for you, as are "both A and C", "neither (a) nor (b)" and "B but not D".
@@ -47,7 +47,7 @@ A line may have 16 KiB, and an exam 500 sections and 256 KiB.
 | `CHECK section 1 line 8 rewritten: Both A and C` | Just before a section's `OK`, for each option that you should look at, in the order of your lines. It says `rewritten` or `kept`, and has the option as you wrote it. |
 | `OK section 1 questions 3 points 4.5` | After `END SECTION`. |
 | `REFUSED section 1 code line 9: advice` | In place of those, if the section has a mistake. Send it again with `REDO`. |
-| `MISSING section 1: advice` | After `FINISH`, while a refused section hasn't been replaced. |
+| `MISSING section 1: advice` | After `FINISH` or `MARK`, while a refused section hasn't been replaced. |
 | `ERR code line 9: advice` | After a mistake outside a section, a command out of order or too much input. The connection closes. |
 | `BYE reason` | If the server is busy or stopping, or you've been silent for ten minutes. |
 
@@ -88,6 +88,46 @@ A lone letter is one of that question's own (A to D, if it has four options), ca
 - Anything in a `LITERAL` option, a question or a passage.
 - An `@` that you didn't mean as a mark, or put before the wrong letter.
 
+## Marking answer sheets
+Send the exam again, with your class's answers and `MARK` in place of `FINISH`. This marks [examples/class.txt](examples/class.txt):
+
+    { sed '/^FINISH/d' examples/quiz.txt examples/class.txt >&3; sed '/^MISSING/q' <&3; } 3<>/dev/tcp/127.0.0.1/7070
+
+**Send the exam unchanged,** with the same seed and any `REDO`s. The server makes the papers again from what you send, and can't tell if they differ from those that you handed out. If they do, the marks are wrong.
+
+**Mend a wrong key with `CREDIT`.** Don't move the `ANSWER`, since that changes the papers.
+
+These lines come after `EXAM`, outside a section, in any order. They're judged at `MARK`, against the exam as it then stands, and `FINISH` ignores them.
+
+| Line | Meaning |
+|-|-|
+| `SHEET version answers name` | One student's sheet. The answers are one character for each question, in that paper's order: a letter, capital or small, or `-` for a blank. Commas among them are ignored. Names may repeat. |
+| `CREDIT 1.2 B C` | Just these options earn that question's points, in place of its `ANSWER`. Name the question as a `KEY` line does, and letter its options as you wrote them, not as on a paper. |
+| `DROP 1.2` | The question counts for nobody, and its points come off the total. Of several `CREDIT` or `DROP` lines for one question, the last stands. |
+
+They don't count toward the exam's 256 KiB. They may have 1 MiB of their own, and 5,000 sheets, beyond which it's `ERR too_large`.
+
+After its sections' usual replies, the example gets this, and the connection closes:
+
+    SCORE version 1 points 5.5 missed none: Ann Lee
+    SCORE version 2 points 3.5 missed 3,4: Bo
+    SCORE version 4 points 2 missed 2,3: Cy
+    ITEM 1.1 right 2 blank 0 A 1 B 0 C 0 D 2 E 0
+    ITEM 1.2 right 2 blank 1 A 2 B 0 C 0
+    ITEM 1.3 right 2 blank 1 A 2 B 0 C 0
+    ITEM 2.1 right 2 blank 0 A 2 B 0 C 1 D 0
+    CLASS sheets 3 mean 3.67 total 5.5
+    DONE
+
+| Reply | Meaning |
+|-|-|
+| `SCORE` | One for each sheet, in your order. `missed` has the numbers, on that student's paper, of the questions that were wrong or blank, apart from dropped ones. A letter that the question doesn't have counts as a blank. |
+| `DOUBT fits version 2: Di` | Follows a `SCORE` if another version would give that sheet more right answers, and more than half of the questions that aren't dropped. The student may have copied, or written the wrong version. It names the version that gives the most, the lowest on a tie, and changes no mark. |
+| `UNMARKED code line 33: advice` | In place of a mistyped sheet's `SCORE`. The code is `missing_text`, `no_such_version` or `bad_answers`, and the sheet counts in nothing below. |
+| `ITEM` | One for each question, in the order that you wrote them. It counts the students on all versions who chose each option, lettered as you wrote them. A dropped question has `dropped` in place of `right 2`. |
+| `CLASS` | How many sheets were marked, their mean to two places (halves up, and 0 with no sheets) and the exam's total. |
+| `ERR no_such_question`, `ERR no_such_option` | In place of all of those, with the line number of a `CREDIT` or `DROP` that's mistyped or names what isn't there. |
+
 ## What's proved
 These hold for any exam and any seed.
 
@@ -95,6 +135,7 @@ These hold for any exam and any seed.
 - An option is `ANSWER`, `LAST` or `LITERAL` just when that word comes before its text.
 - Each line goes to the section that's open, and `REDO` replaces only the section that it names. A section with a line that can't be parsed is never accepted.
 - The papers are made from all of your sections, in order.
+- `MARK` gets those same sections, and every `SHEET`, `CREDIT` and `DROP` line, in order and with its line number.
 
 **Reading a section that's accepted** (src/reading.stet, src/references.stet and src/session.stet)
 - It has each of your questions once, with its text, its points and its options in order.
@@ -116,21 +157,30 @@ These hold for any exam and any seed.
 - A printed option has its own words, with those new letters in them.
 - Each `KEY` line has the letter of the answer to the question that's printed with that number.
 
+**Scoring a sheet against a version** (src/scheme.stet, src/scoring.stet, src/item.stet and src/marking.stet)
+- A question is marked by the last `CREDIT` or `DROP` that names it, or else by its `ANSWER`.
+- A sheet gets the points of just those questions where a credited option is at the student's letter. It misses all the others that aren't dropped.
+- With no `CREDIT` or `DROP` for a question, just the letter on that version's key earns its points, capital or small.
+- Two sheets that choose the same options get the same points, on any two versions.
+- Given each version's count of right answers and the number of questions, a doubt is raised just when it should be, and names the right version. Given the sheets' points, their mean is rounded rightly.
+
 ### Where the proofs stop
 - They say what an accepted exam gives, and not that a valid exam is accepted.
 - They begin at a line that's been split into its command, numbers and text, and end at a reply's or a version's text, before it's sent. They don't cover how src/talk.stet passes one step's result to the next, or how many versions it sends. They take on trust how a number of points is written out.
 - They don't say which letters in an option are references, or which references are a plain list. Nor do they say which options speak of those above them. All three are judged from English wording.
 - They don't say which options get a `kept` line, that no `CHECK` line is needless or out of order, or whether an `@` is a mark or part of an address.
+- For marking, they don't say that `MARK` makes the papers that `FINISH` did, or that each sheet is scored against its own version. Nor do they cover how a sheet's version and answers are read, which sheets and corrections are refused, what's passed to the doubt and the mean, the `ITEM` counts, the total or the reply's text.
 - They don't say that anything is shuffled, how the answers are spread, or that a later release gives the same papers.
 - They're about calls that return, and they rely on Stet's libraries. That counts and totals don't overflow, which the limit on an exam's size rules out, is checked at run time. So are the places where an option's text is cut, and that a question's letters are all among its options. A failed check would end that connection without `DONE`.
 
 ### What's only tested
 What the proofs leave out is only tested, as are the limits and the replies to mistakes.
-- src/audit.tests checks the eight rules in NOTES.md on the server's replies to generated exams, from the text alone. They have 1 to 26 versions, `REDO`, `LITERAL` and `MORE`, and options that name later options or ones that name others.
+- src/audit.tests checks the first eight rules in NOTES.md on the server's replies to generated exams, from the text alone. They have 1 to 26 versions, `REDO`, `LITERAL` and `MORE`, and options that name later options or ones that name others.
+- src/by_hand.tests marks generated classes from the text of their printed papers, and the server's whole reply has to match. It also has students choose the same options on every version.
 - src/guesses.tests puts options together from awkward pieces, and works out the `CHECK` line that each should get from its characters and its papers.
 - src/references.tests and src/places.tests try many spellings of a reference, and of "all of the above". Each has to be rewritten or refused.
 - src/main.tests fixes every version of three exams, letter for letter, so that a release that changed them would fail. They are the example, test/golden/mixed.txt and a long one.
-- test/run.py sends the largest exams, and many at once, to the built server. One comes from a client that reads nothing until it has sent it all.
+- test/run.py sends the largest exams and classes, and many at once, to the built server. One comes from a client that reads nothing until it has sent it all.
 
 ## The code
-In src/, **talk** handles a connection, **protocol** parses a line, and **session** collects the sections. **reading**, **references** and **places** turn a section's lines into the types of **exam**, and **mistake** lists what they may refuse. **paper** makes a version, with **spreading** to choose each answer's letter and **item** to order the options. **printing** writes it out.
+In src/, **talk** handles a connection, **protocol** parses a line, and **session** collects the sections. **reading**, **references** and **places** turn a section's lines into the types of **exam**, and **mistake** lists what they may refuse. **paper** makes a version, with **spreading** to choose each answer's letter and **item** to order the options. **printing** writes it out. For `MARK`, **class** holds the sheets and corrections, **scheme** settles what earns each question's points, and **scoring** lays one paper over a sheet. **marking** does that for every version, and **report** writes the marks out.

@@ -293,6 +293,15 @@ test "MARK gets each sheet's score, each question's counts and the class's mean"
   with_server(() => { expect mark_example(three_sheets) == three_marks })
 }
 
+const example_class: [u8] = embed "../examples/class.txt"
+
+test "the README's class is marked as it shows" with scenarios {
+  with_server(() => {
+    begin_example("a")
+    expect send_last("a", example_class.utf8_lossy()) == three_marks
+  })
+}
+
 test "a mistyped sheet is told of in its place, and counts in nothing" with scenarios {
   with_server(() => {
     mistyped = "SHEET 5 ACBD Ed\nSHEET 1 ACB Flo\nSHEET 1 AC?D Gus\nSHEET 1 ACBD\n"
