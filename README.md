@@ -169,7 +169,7 @@ These hold for any exam and any seed.
 - They begin at a line that's been split into its command, numbers and text, and end at a reply's or a version's text, before it's sent. They don't cover how src/talk.stet passes one step's result to the next, or how many versions it sends. They take on trust how a number of points is written out.
 - They don't say which letters in an option are references, or which references are a plain list. Nor do they say which options speak of those above them. All three are judged from English wording.
 - They don't say which options get a `kept` line, that no `CHECK` line is needless or out of order, or whether an `@` is a mark or part of an address.
-- For marking, they don't say that `MARK` makes the papers that `FINISH` did, or that each sheet is scored against its own version. Nor do they cover how a sheet's version and answers are read, which sheets and corrections are refused, what's passed to the doubt and the mean, the `ITEM` counts, the total or the reply's text.
+- For marking, they don't say that `MARK` makes the papers that `FINISH` did, or that each sheet is scored against its own version. Nor do they cover how a sheet's version and answers or a correction's question and letters are read, which sheets and corrections are refused, what's passed to the doubt and the mean, the `ITEM` counts, the total or the reply's text.
 - They don't say that anything is shuffled, how the answers are spread, or that a later release gives the same papers.
 - They're about calls that return, and they rely on Stet's libraries. That counts and totals don't overflow, which the limit on an exam's size rules out, is checked at run time. So are the places where an option's text is cut, and that a question's letters are all among its options. A failed check would end that connection without `DONE`.
 
