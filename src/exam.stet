@@ -55,6 +55,7 @@ pub data Question {
   options: List<Wording>,
   answer: Letter,
   movable: Size,  // how many options may move, after which the rest are pinned
+  is_last: Bool,  // whether it stays at the end of its section
 }
   where answer < options.size <= max_options
     and movable <= options.size
@@ -68,6 +69,8 @@ pub fn Question.allows_key(self, key: Letter) -> Bool {
 // What moves as one when a section is shuffled: a passage with its questions, or a single question
 // with no passage.
 pub data Group { passage: List<Text>?, questions: List<Question> }
+
+pub fn Group.has_last(self) -> Bool { @questions.any(question => question.is_last) }
 
 pub data Section { title: Text, groups: List<Group> }
 
@@ -100,6 +103,8 @@ pub spec fn Section.has_group(self, passage: List<Text>?, questions: [Question])
   }
 }
 
+// A group that has a LAST question goes to the end as a whole, so that a passage keeps its
+// questions.
 pub fn Section.shuffled(self, edit rng: random.Rng) -> Section {
   claim result.title == @title and result.worth() == @worth() and result.size() == @size()
   claim every question: Question { result.copies_of(question) == @copies_of(question) }
@@ -109,7 +114,10 @@ pub fn Section.shuffled(self, edit rng: random.Rng) -> Section {
   for group in @groups { groups.push(group.shuffled(edit rng)) }
 
   spec in_order = groups
+  ending = groups.filter(group => group.has_last())
+  groups.retain(group => not group.has_last())
   rng.shuffle(edit groups)
+  groups.append(ending)
   proof same_worth(groups, in_order, @groups)
   prove every question: Question {
     groups.sum(group => group.questions.count_of(question)) == @copies_of(question)
@@ -123,8 +131,9 @@ pub fn Section.shuffled(self, edit rng: random.Rng) -> Section {
 fn Group.shuffled(self, edit rng: random.Rng) -> Group {
   claim result.passage == @passage and is_permutation(result.questions, @questions)
 
-  var questions = @questions
+  var questions = @questions.filter(question => not question.is_last)
   rng.shuffle(edit questions)
+  questions.append(@questions.filter(question => question.is_last))
   Group { passage: @passage, questions }
 }
 

@@ -472,3 +472,141 @@ test "a copy of any exam's printed key misses nothing" (plan: ExamPlan) with sce
       .contains("\n{scores}ITEM 1.1 ")
   })
 }
+
+const sums = """
+  EXAM 4 7 Quiz
+  SECTION Sums
+  LAST QUESTION 3 Is 91 prime?
+  LAST OPTION Yes
+  LAST ANSWER No
+  QUESTION 1 Is 4 even?
+  LAST ANSWER Yes
+  LAST OPTION No
+  END SECTION
+
+  """
+
+const sums_accepted = "OK exam versions 4\nOK section 1 questions 2 points 4\n"
+
+test "a LAST question ends its section, and is printed like any other" with scenarios {
+  more = each("", "MORE Try dividing by 7.\n")
+  printed = """
+    SECTION 1 Sums
+    QUESTION 1 1 Is 4 even?
+    OPTION A Yes
+    OPTION B No
+    QUESTION 2 3 Is 91 prime?
+    {more}OPTION A Yes
+    OPTION B No
+    KEY 1 A 1.2
+    KEY 2 B 1.1
+    TOTAL 4
+
+    """
+  papers = List.filled_by(4, at => "VERSION {at + 1} Quiz\n{printed}").join("")
+  with_server(() => {
+    expect send_last("a", sums.replace("prime?\n", "prime?\n{more}") + "FINISH\n")
+      == "{sums_accepted}{papers}DONE\n"
+  })
+}
+
+test "marking names a LAST question by where she wrote it" with scenarios {
+  with_server(() => {
+    expect send_last("a", "{sums}SHEET 3 AA Bo\nMARK\n") == sums_accepted + """
+      SCORE version 3 points 1 missed 2: Bo
+      ITEM 1.1 right 0 blank 0 A 1 B 0
+      ITEM 1.2 right 1 blank 0 A 1 B 0
+      CLASS sheets 1 mean 1 total 4
+      DONE
+
+      """
+    expect send_last("b", "{sums}SHEET 3 AA Bo\nCREDIT 1.1 A\nMARK\n").lines()[2]
+      == "SCORE version 3 points 4 missed none: Bo"
+    expect send_last("c", "{sums}SHEET 3 AA Bo\nDROP 1.1\nMARK\n").lines()[2]
+      == "SCORE version 3 points 1 missed none: Bo"
+  })
+}
+
+// A section of questions with four options, in which those with these numbers are LAST.
+fn section_with_last(questions: Size, marked: [Int]) -> Text {
+  var text = "SECTION s\n"
+  for number in 1..=questions {
+    if marked.has(number) { text.add("LAST ") }
+    text.add("QUESTION 1 q\nANSWER w\nOPTION x\nOPTION y\nOPTION z\n")
+  }
+
+  "{text}END SECTION\n"
+}
+
+// Returns the letter and the origin on each of a version's KEY lines.
+fn keys_of(printed: Str) -> List<(Text, Text)> {
+  printed.lines().filter_map(line => {
+    ["KEY", _, letter, origin] = line.words().list() else return none
+    (Text(letter), Text(origin))
+  })
+}
+
+test "LAST questions keep her order, and their answers are spread with the rest" with scenarios {
+  text = "EXAM 26 7 T\n{section_with_last(8, [2, 5])}{section_with_last(4, [])}FINISH\n"
+  with_server(() => {
+    reply = send_last("a", text)
+    versions = reply.split_text("VERSION ")[1..].map(printed => keys_of(printed))
+    expect versions.size == 26 and reply.count("\nTOTAL 12\n") == 26
+    for keys in versions {
+      expect keys[6].1 == "1.2" and keys[7].1 == "1.5"
+      expect keys[..8].map(key => key.0).sorted().join("") == "AABBCCDD"
+    }
+
+    expect Set.of(versions.map(keys => keys[..6].map(key => key.1))).size > 1
+    expect Set.of(versions.map(keys => keys[7].0)).size > 1
+  })
+}
+
+test "a section that's all LAST is printed as she wrote it" with scenarios {
+  with_server(() => {
+    reply = send_last("a", "EXAM 26 7 T\n{section_with_last(5, [1, 2, 3, 4, 5])}FINISH\n")
+    expect keys_of(reply).map(key => "{key.1} ").join("") == "1.1 1.2 1.3 1.4 1.5 ".repeat(26)
+  })
+}
+
+test "a LAST question's references are rewritten, and a REDO can unmark it" with scenarios {
+  plain = example.utf8_lossy()
+  marked = plain.replace("QUESTION 2 ", "LAST QUESTION 2 ")
+  today = example_reply.utf8_lossy().split_text("VERSION ")
+  with_server(() => {
+    replies = send_last("a", marked).split_text("VERSION ")
+    expect replies.size == 5 and replies[0] == today[0]
+    for printed in replies[1..] {
+      (key, origin) = keys_of(printed)[2]
+      mammals = printed.cut_text("QUESTION 3 2 Which of these is a mammal?\n").1
+        else panic("it isn't third")
+      options = mammals.lines()[..5]
+      named = options.filter(line => line.ends_with("Whale") or line.ends_with("Bat"))
+      expect options.has("OPTION {key} Both {named.map(line => Text(line[7..8])).join(" and ")}")
+      expect origin == "1.1" and printed.contains("\nTOTAL 5.5\n")
+    }
+
+    redo = "REDO 1 {plain.split_text("\nSECTION ")[1]}FINISH"
+    expect send_last("b", marked.replace("FINISH", redo)).split_text("VERSION ")[1..] == today[1..]
+  })
+}
+
+test "a LAST question's mistakes get the usual replies" with scenarios {
+  (right, wrong, refusal) = each(
+    ("LAST QUESTION 3", "LAST QUESTION x", "bad_points"),
+    ("LAST QUESTION 3 Is 91 prime?", "LAST QUESTION 3", "missing_text"),
+    ("LAST QUESTION", "LITERAL QUESTION", "unknown_command"),
+    ("LAST ANSWER No", "LAST OPTION No", "no_answer"),
+  )
+  with_server(() => {
+    expect send("a", sums.replace(right, wrong)).cut(':').0
+      == "OK exam versions 4\nREFUSED section 1 {refusal} line 3"
+  })
+}
+
+test "a LAST question must be inside a section" with scenarios {
+  with_server(() => {
+    expect send_last("a", sums.replace("SECTION Sums\n", "")).cut(':').0
+      == "OK exam versions 4\nERR no_section line 2"
+  })
+}

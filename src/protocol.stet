@@ -12,7 +12,7 @@ pub data WrittenOption { text: Text, is_answer: Bool, is_last: Bool, is_literal:
 pub type Content =
   | passage(Text)
   | end_passage
-  | question(points: Points, text: Text)
+  | question(points: Points, text: Text, is_last: Bool)
   | more(Text)
   | option(WrittenOption)
 
@@ -49,7 +49,9 @@ pub fn parse(bytes: [u8]) -> Command? fails Problem {
     "FINISH" if rest.is_empty() => :finish
     "PASSAGE" => :content(:passage(required(rest)))
     "END" if rest == "PASSAGE" => :content(:end_passage)
-    "QUESTION" => :content(parse_question(rest))
+    "QUESTION" => :content(parse_question(rest, is_last: false))
+    "LAST" if first_word(rest) is ("QUESTION", question) =>
+      :content(parse_question(question, is_last: true))
     // Only one blank is dropped, so that verse and code keep their indentation.
     "MORE" => :content(:more(line.cut_in(blanks).1 else ""))
     "OPTION" | "ANSWER" | "LAST" | "LITERAL" => :content(:option(parse_option(line)))
@@ -88,11 +90,11 @@ fn parse_redo(text: Str) -> Command {
   :redo(number.parse_digits(10) else fail Problem.no_such_section, required(title))
 }
 
-fn parse_question(text: Str) -> Content {
+fn parse_question(text: Str, is_last: Bool) -> Content {
   (number, rest) = first_word(text)
   points = Points.read(number) else fail Problem.bad_points
   if not (0 <= points <= max_points) { fail Problem.bad_points }
-  :question(points, required(rest))
+  :question(points, required(rest), is_last)
 }
 
 fn parse_sheet(text: Str) -> WrittenSheet {

@@ -18,18 +18,24 @@ test "blank lines and comments are skipped" {
 }
 
 test "anything else is refused" {
-  expect parse(
-    each("HELO there", "LAST", "LAST QUESTION 1 q", "END", "FINISH now", "MARK now")
-  ) fails :unknown_command
+  expect parse(each("HELO there", "LAST", "END", "FINISH now", "MARK now")) fails :unknown_command
   expect parse([0xff]) fails :bad_text
   expect parse("EXAM 4 1 a{each("\r", "\u{1b}", "\u{85}")}b") fails :bad_text
 }
 
 test "a question is worth from 0 to 1000 points, in hundredths" {
-  expect parse("QUESTION 0.25 Why?") == :content(:question(0.25, "Why?"))
+  expect parse("QUESTION 0.25 Why?") == :content(:question(0.25, "Why?", is_last: false))
   expect parse("QUESTION {each("0", "1000")} Why?") is some(:content(_))
   expect parse("QUESTION {each("-1", "1000.01", "0.125", "1e30", "")} Why?") fails :bad_points
   expect parse(each("QUESTION 1", "OPTION", "ANSWER ")) fails :missing_text
+}
+
+test "a question may have LAST before it, and no other mark" {
+  expect parse("{each("LAST ", " LAST\t ")}QUESTION 2 Why?")
+    == :content(:question(2, "Why?", is_last: true))
+  expect parse("QUESTION 2 LAST one?") == :content(:question(2, "LAST one?", is_last: false))
+  marks = each("LITERAL ", "LAST LITERAL ", "LITERAL LAST ", "LAST LAST ", "LAST")
+  expect parse("{marks}QUESTION 2 Why?") fails :unknown_command
 }
 
 test "an option's marks come before its text, in either order" {
@@ -41,7 +47,7 @@ test "an option's marks come before its text, in either order" {
     (" LITERAL LAST ", true, true),
   )
   is_answer = each(true, false)
-  text = each("x", "LAST ANSWER", "LITERAL  OPTION x")
+  text = each("x", "LAST ANSWER", "LITERAL  OPTION x", "QUESTION 1 q")
   expect parse("{marks}{if is_answer { "ANSWER" } else { "OPTION" }} {text}")
     == :content(:option(WrittenOption { text, is_answer, is_last, is_literal }))
 }

@@ -101,7 +101,7 @@ fn Reader.group(edit self) -> Group {
 
   spec below = @rest
   var questions = List<Question>()
-  while @rest is [Line { content: :question(_, _) | :option(_) | :more(_), .. }, ..] {
+  while @rest is [Line { content: :question(_, _, _) | :option(_) | :more(_), .. }, ..] {
     spec done = questions.sum(question => question_size(question))
 
     invariant 0 <= done <= below.size and @rest == below[done..]
@@ -128,7 +128,8 @@ fn Reader.question(edit self, passage_labels: Set<Text>) -> Question {
   claim if succeeds { result.number == @question_count == old @question_count + 1 }
 
   line = @rest[0].number
-  :question(points, first) = @rest[0].content else fail Mistake { line, problem: :stray_line }
+  :question(points, first, is_last) = @rest[0].content
+    else fail Mistake { line, problem: :stray_line }
   @rest = @rest[1..]
   text = @continued(first)
   options = @options()
@@ -150,6 +151,7 @@ fn Reader.question(edit self, passage_labels: Set<Text>) -> Question {
     options: read_wordings(options, passage_labels.union(labels_of(text))),
     answer: Letter(answer),
     movable: options.find_where(written => written.option.is_last) else options.size,
+    is_last,
   }
 }
 
@@ -275,12 +277,13 @@ spec fn are_questions_from(questions: [Question], lines: [Line]) -> Bool {
     and are_questions_from(questions[..questions.size - 1], lines[..start])
 }
 
-// The lines are exactly this question: its points and text, and then each of its options in order.
-// Its answer is the one option marked ANSWER, and it pins the options marked LAST and no others.
+// The lines are exactly this question: its points, its text and any LAST, and then each of its
+// options in order. Its answer is the one option marked ANSWER, and it pins the options marked LAST
+// and no others.
 spec fn is_question_from(question: Question, lines: [Line]) -> Bool {
   lines.size == question_size(question)
     and question.text.size > 0
-    and lines[0].content == :question(question.points, question.text[0])
+    and lines[0].content == :question(question.points, question.text[0], question.is_last)
     and (every at in 1..question.text.size { lines[at].content == :more(question.text[at]) })
     and every letter, wording in question.options {
       lines[question.text.size + letter].content is :option(written)
