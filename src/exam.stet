@@ -72,6 +72,12 @@ pub data Group { passage: List<Text>?, questions: List<Question> }
 
 pub fn Group.has_last(self) -> Bool { @questions.any(question => question.is_last) }
 
+// Whether a LAST question can be printed before this group. If only some of a passage's questions
+// are LAST, the others would come after that question too.
+pub fn Group.can_follow_last(self) -> Bool {
+  not @has_last() or @questions.all(question => question.is_last)
+}
+
 pub data Section { title: Text, groups: List<Group> }
 
 pub data Heading { versions: VersionCount, seed: u64, title: Text }

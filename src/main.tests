@@ -610,3 +610,26 @@ test "a LAST question must be inside a section" with scenarios {
       == "OK exam versions 4\nERR no_section line 2"
   })
 }
+
+test "a LAST question under a passage takes the passage to the end" with scenarios {
+  text = example.utf8_lossy().replace("QUESTION 1 When", "LAST QUESTION 1 When")
+  with_server(() => {
+    reply = send_last("a", text)
+    expect keys_of(reply).map(key => "{key.1} ").join("") == "1.1 1.3 1.2 2.1 ".repeat(4)
+    expect reply.count("\nPASSAGE 2-3 ") == 4
+  })
+}
+
+test "no papers are made while LAST would split a passage" with scenarios {
+  text = example.utf8_lossy()
+    .replace("QUESTION 2 ", "LAST QUESTION 2 ")
+    .replace("QUESTION 1.5 ", "LAST QUESTION 1.5 ")
+  with_server(() => {
+    expect send("a", text).lines().map(line => Text(line.cut(':').0)) == [
+      "OK exam versions 4",
+      "REFUSED section 1 split_passage line 11",
+      "OK section 2 questions 1 points 1",
+      "MISSING section 1",
+    ]
+  })
+}

@@ -23,6 +23,7 @@ pub table Problem    | advice: Str {
   unfinished         | "the input ended before FINISH"
   no_passage         | "there's no passage to end"
   not_last           | "this option comes after one that's marked LAST"
+  split_passage      | "a passage's questions stay together, so they can't come both before and after an earlier question that's marked LAST; mark all of them or none, or write the passage above the section's first marked question"
   no_such_option     | "this names an option that isn't there; if it names none, mark it LITERAL"
   circular_reference | "this names itself, or a later option that names others; if it names none, mark it LITERAL"
   unclear_reference  | "put @ before each letter that names an option, or mark this LITERAL"

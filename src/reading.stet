@@ -31,7 +31,7 @@ pub fn read_section(title: Str, line: Int, lines: [Line]) -> Section fails Mista
 
   if lines.is_empty() { fail Mistake { line, problem: :no_questions } }
 
-  var reader = Reader { rest: lines }, groups = List<Group>()
+  var reader = Reader { rest: lines }, groups = List<Group>(), has_last = false
   while not reader.rest.is_empty() {
     spec done = lines.size - reader.rest.size
     spec questions = groups.flat_map(group => group.questions)
@@ -47,7 +47,14 @@ pub fn read_section(title: Str, line: Int, lines: [Line]) -> Section fails Mista
         <= if question.number <= reader.question_count { 1 } else { 0 }
     }
 
-    groups.push(reader.group())
+    start = reader.rest[0].number
+    next = reader.group()
+    if has_last and not next.can_follow_last() {
+      fail Mistake { line: start, problem: :split_passage }
+    }
+
+    if next.has_last() { has_last = true }
+    groups.push(next)
   }
 
   Section { title, groups }

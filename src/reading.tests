@@ -72,6 +72,22 @@ test "a passage needs a question, and END PASSAGE needs a passage" {
   }
 }
 
+// Each ? is a question, and each ! is a LAST one.
+fn with_questions(outline: Str) -> Text {
+  outline.replace("?", one_question).replace("!", "LAST {one_question}")
+}
+
+test "a passage that's partly LAST can't come after another LAST question" {
+  (earlier, line) = each(("!", 4), ("!?", 7), ("PASSAGE a\n!", 5), ("PASSAGE a\n?!", 8))
+  text = with_questions("{earlier}PASSAGE b\n{each("?!", "!?")}")
+  expect section_of(text.lines()) fails Mistake { line, problem: :split_passage }
+}
+
+test "such a passage is accepted once she takes the advice" {
+  outline = each("!PASSAGE a\n!!", "!PASSAGE a\n??", "PASSAGE a\n?!END PASSAGE\n!")
+  expect section_of(with_questions(outline).lines()).question_count() == 3
+}
+
 test "only the options at the end can be marked LAST" {
   expect section_of(["QUESTION 1 q", "OPTION x", "LAST OPTION y", "ANSWER z"]) fails Mistake {
     line: 4,
