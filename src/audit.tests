@@ -17,6 +17,7 @@ pub data QuestionPlan {
   phrases: List<PhrasePlan>,
   answer: u8,
   pinned: Few,
+  is_last: Bool,
 }
 
 pub type Start = nothing | passage(more: Few) | no_passage | section
@@ -45,7 +46,7 @@ data Asked {
   options: List<Text>,
 }
 
-data Expected { asked: Asked, answer: Size, pinned: Size }
+data Expected { asked: Asked, answer: Size, pinned: Size, is_last: Bool }
 
 pub data Sample {
   text: Text,
@@ -61,6 +62,7 @@ data Draft {
   body: Text = "",
   questions: Size = 0,
   quarters: Int = 0,
+  has_last: Bool = false,
   guesses: List<(Size, Text)> = [],  // each with the number of its line in the body
 }
 
@@ -69,6 +71,10 @@ const more_lines: List<Text> = ["ANSWER no", "", "  END SECTION", "# kept"]
 
 pub fn write(exam: ExamPlan) -> Sample {
   var drafts = List<Draft>(), questions = List<Expected>(), passage: List<Text>? = none
+
+  // A passage that follows a LAST question has to be all LAST or not at all, so its first question
+  // decides. exam.tests tries those that are refused.
+  var all_last: Bool? = none
   for index, plan in [exam.first] + exam.rest {
     if plan.starts is :section or index == 0 {
       drafts.push(Draft { delivery: plan.delivery })
@@ -81,6 +87,7 @@ pub fn write(exam: ExamPlan) -> Sample {
       lines = with_more("p{index}", more)
       draft.body.add("PASSAGE {lines.join("\nMORE ")}\n")
       passage = lines
+      all_last = if draft.has_last { plan.is_last } else { none }
     } else if plan.starts is :no_passage and passage is not none {
       passage = none
       draft.body.add("END PASSAGE\n")
@@ -90,6 +97,12 @@ pub fn write(exam: ExamPlan) -> Sample {
     draft.quarters += plan.quarters
     text = with_more("{section}.{draft.questions}", plan.more)
     points = points_of(plan.quarters)
+    is_last = if passage is none { plan.is_last } else { all_last else plan.is_last }
+    if is_last {
+      draft.body.add("LAST ")
+      draft.has_last = true
+    }
+
     draft.body.add("QUESTION {points} {text.join("\nMORE ")}\n")
 
     choices = plan.choices()
@@ -106,7 +119,7 @@ pub fn write(exam: ExamPlan) -> Sample {
 
     options = choices.map(choice => choice.printed)
     asked = Asked { text, section: "s{section}", passage, points, options }
-    questions.push(Expected { asked, answer, pinned })
+    questions.push(Expected { asked, answer, pinned, is_last })
   }
 
   (sections, receipts) = deliver(drafts)
@@ -278,6 +291,14 @@ pub fn Sample.check(self, reply: Str) {
       at = printed.questions.find_where(found => found.text[0] == wanted.asked.text[0])
         else panic("{wanted.asked.text[0]} is missing")
       wanted.check(printed.questions[at], printed.keys[at])
+    }
+
+    for section in Set.of(@questions.map(wanted => wanted.asked.section)) {
+      ending = @questions.filter(wanted => wanted.is_last and wanted.asked.section == section)
+      expect printed.questions
+        .filter(found => found.section == section)
+        .map(found => found.text[0])
+        .ends_with(ending.map(wanted => wanted.asked.text[0]))
     }
   }
 }

@@ -14,7 +14,14 @@ pub data ClassPlan {
   corrections: List<CorrectionPlan>,
 }
 
-pub data QuestionPlan { starts: Start, worth: Hundredths, extra: Few, answer: u8, pinned: Few }
+pub data QuestionPlan {
+  starts: Start,
+  worth: Hundredths,
+  extra: Few,
+  answer: u8,
+  pinned: Few,
+  is_last: Bool,
+}
 
 pub type Start = nothing | passage | section
 
@@ -49,14 +56,28 @@ fn points_of(hundredths: Int) -> Text {
 fn ClassPlan.write(self) -> (Text, List<Written>) {
   var text = "EXAM {@versions} {@seed} T\nSECTION s\n", questions = List<Written>()
   var section = 1, number = 0
+
+  // A passage that follows a LAST question has to be all LAST or not at all.
+  var has_last = false, all_last: Bool? = none
   for plan in [@first] + @rest {
     if plan.starts is :section and number > 0 {
       text.add("END SECTION\nSECTION s\n")
       section += 1
       number = 0
+      has_last = false
+      all_last = none
     }
 
-    if plan.starts is :passage { text.add("PASSAGE p\n") }
+    if plan.starts is :passage {
+      text.add("PASSAGE p\n")
+      if has_last { all_last = plan.is_last }
+    }
+
+    if all_last else plan.is_last {
+      text.add("LAST ")
+      has_last = true
+    }
+
     number += 1
     name = "{section}.{number}"
     options = List.filled_by(2 + plan.extra, at => letter_at(at))
