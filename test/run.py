@@ -96,6 +96,8 @@ def check_largest(question, versions=26, start=""):
     assert len(origins) == count * versions
     for at in range(0, len(origins), count):
         assert len(set(origins[at : at + count])) == count
+    if question.startswith("LAST "):
+        assert origins == [f"1.{at + 1}" for at in range(count)] * versions
 
     check_full_marks(exam.ljust(MAX_EXAM_SIZE - 1, "#") + "\n", keys_in(reply), 100)
     check_costliest_classes(exam, count)
@@ -108,6 +110,9 @@ def check_largest_shapes():
     check_largest(SHORT_QUESTION + "OPTION A&B\n" * 24)
     check_largest(SHORT_QUESTION + "OPTION " + "A,B," * 2048 + "A or B\n")
     check_largest(SHORT_QUESTION + "OPTION " + "A,B," * 242 + "A or B\n")
+    check_largest("LAST " + SHORT_QUESTION)
+    check_largest("LAST " + SHORT_QUESTION + "OPTION " + "A,B," * 242 + "A or B\n")
+    check_largest("LAST " + SHORT_QUESTION, start="PASSAGE p\n" + "MORE\n" * 50_000)
     check_largest(SHORT_QUESTION, start="PASSAGE p\n" + "MORE\n" * 50_000)
 
 
