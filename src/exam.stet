@@ -109,12 +109,34 @@ pub spec fn Section.has_group(self, passage: List<Text>?, questions: [Question])
   }
 }
 
+// The questions that are marked LAST, in the order that they come in these groups.
+pub spec fn last_in(groups: [Group]) -> [Question] {
+  groups.flat_map(group => group.questions).filter(question => question.is_last)
+}
+
+pub spec fn has_ending(questions: [Question], ending: [Question]) -> Bool {
+  ending.size <= questions.size and questions[questions.size - ending.size..] == ending
+}
+
+// Whether the LAST questions can end a section, in this order, without splitting a passage. Only
+// the first group that has any of them may have other questions too.
+pub spec fn can_end_in_order(groups: [Group]) -> Bool {
+  last = groups.last() else return true
+  earlier = groups[..groups.size - 1]
+  marked = last.questions.filter(question => question.is_last)
+  can_end_in_order(earlier)
+    and (last_in(earlier).is_empty() or marked.is_empty() or marked == last.questions)
+}
+
 // A group that has a LAST question goes to the end as a whole, so that a passage keeps its
 // questions.
 pub fn Section.shuffled(self, edit rng: random.Rng) -> Section {
   claim result.title == @title and result.worth() == @worth() and result.size() == @size()
   claim every question: Question { result.copies_of(question) == @copies_of(question) }
   claim every group in result.groups { @has_group(group.passage, group.questions) }
+  claim if can_end_in_order(@groups) {
+    has_ending(result.groups.flat_map(group => group.questions), last_in(@groups))
+  }
 
   var groups = List<Group>()
   for group in @groups { groups.push(group.shuffled(edit rng)) }
@@ -124,6 +146,7 @@ pub fn Section.shuffled(self, edit rng: random.Rng) -> Section {
   groups.retain(group => not group.has_last())
   rng.shuffle(edit groups)
   groups.append(ending)
+  proof ends_in_order(in_order, @groups)
   proof same_worth(groups, in_order, @groups)
   prove every question: Question {
     groups.sum(group => group.questions.count_of(question)) == @copies_of(question)
@@ -136,6 +159,7 @@ pub fn Section.shuffled(self, edit rng: random.Rng) -> Section {
 
 fn Group.shuffled(self, edit rng: random.Rng) -> Group {
   claim result.passage == @passage and is_permutation(result.questions, @questions)
+  claim has_ending(result.questions, @questions.filter(question => question.is_last))
 
   var questions = @questions.filter(question => not question.is_last)
   rng.shuffle(edit questions)
@@ -215,6 +239,26 @@ proof fn same_copies(shuffled: [Group], in_order: [Group], written: [Group], que
     == written.sum(group => group.questions.count_of(question))
 
   permutation_sum(shuffled, in_order, group => group.questions.count_of(question))
+}
+
+proof fn ends_in_order(in_order: [Group], written: [Group]) {
+  require in_order.size == written.size
+  require every at, group in written {
+    is_permutation(in_order[at].questions, group.questions)
+      and has_ending(in_order[at].questions, group.questions.filter(question => question.is_last))
+  }
+
+  spec ending = in_order.filter(group => group.has_last()).flat_map(group => group.questions)
+  claim if can_end_in_order(written) { has_ending(ending, last_in(written)) }
+
+  last = written.last() else return
+  before = written.size - 1
+  marked = last.questions.filter(question => question.is_last)
+  ends_in_order(in_order[..before], written[..before])
+  prove last_in(written) == last_in(written[..before]) + marked
+  prove in_order[before].has_last() == not marked.is_empty()
+  earlier = in_order[..before].filter(group => group.has_last()).flat_map(group => group.questions)
+  prove ending == if marked.is_empty() { earlier } else { earlier + in_order[before].questions }
 }
 
 // A group's questions come in the section's list right after those of the groups before it.

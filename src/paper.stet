@@ -28,6 +28,13 @@ spec fn Part.is_version_of(self, section: Section) -> Bool {
     and every block in @blocks { section.has_group(block.passage, block.questions()) }
 }
 
+// The part ends with the section's LAST questions, in her order. A section where they couldn't is
+// never accepted, as Session.receive claims.
+spec fn Part.keeps_ending_of(self, section: Section) -> Bool {
+  not exam.can_end_in_order(section.groups)
+    or exam.has_ending(questions_in(@blocks), exam.last_in(section.groups))
+}
+
 pub spec fn are_versions_of(parts: [Part], sections: [Section]) -> Bool {
   parts.size == sections.size and every at, section in sections { parts[at].is_version_of(section) }
 }
@@ -54,6 +61,7 @@ pub fn deal(source: Exam, earlier_keys: [List<Letter>]) -> Paper {
   claim result.version == earlier_keys.size + 1 and result.title == source.heading.title
   claim result.key().size == source.size()
   claim are_versions_of(result.parts, source.sections)
+  claim every at, section in source.sections { result.parts[at].keeps_ending_of(section) }
   claim result.points().units == source.sections.sum(section => section.worth())
 
   version = earlier_keys.size + 1
@@ -63,6 +71,7 @@ pub fn deal(source: Exam, earlier_keys: [List<Letter>]) -> Paper {
 
     // Each part so far is a version of the section in its place.
     invariant every at in 0..index { parts[at].is_version_of(source.sections[at]) }
+    invariant every at in 0..index { parts[at].keeps_ending_of(source.sections[at]) }
     invariant parts.sum(part => items_in(part.blocks)) == spreader.chosen()
     invariant spreader.chosen() == source.sections[..index].sum(done => done.size())
     invariant parts.sum(part => worth_in(part.blocks))
@@ -86,6 +95,7 @@ fn lay_out(section: Section, keys: [Letter], edit rng: random.Rng) -> Part {
     result.blocks[at].passage == group.passage and result.blocks[at].questions() == group.questions
   }
 
+  claim questions_in(result.blocks) == section.groups.flat_map(group => group.questions)
   claim worth_in(result.blocks) == section.worth() and items_in(result.blocks) == section.size()
   claim every question: Question {
     copies_in(result.blocks, question) == section.copies_of(question)

@@ -33,6 +33,11 @@ pub fn parse(bytes: [u8]) -> Command? fails Problem {
     bytes.utf8() is some(whole) and option.has_marks_of(whole.trim_prefix("\u{feff}").trim())
   }
 
+  claim if succeeds and result is some(:content(:question(_, _, is_last))) {
+    bytes.utf8() is some(whole)
+      and is_last == has_mark(whole.trim_prefix("\u{feff}").trim(), "LAST")
+  }
+
   decoded = bytes.utf8() else fail Problem.bad_text
   if decoded.split('\t').any(part => part.has_controls()) { fail Problem.bad_text }
 

@@ -29,6 +29,8 @@ pub fn read_section(title: Str, line: Int, lines: [Line]) -> Section fails Mista
     every question: Question { result.copies_of(question) <= 1 }
   }
 
+  claim if succeeds { exam.can_end_in_order(result.groups) }
+
   if lines.is_empty() { fail Mistake { line, problem: :no_questions } }
 
   var reader = Reader { rest: lines }, groups = List<Group>(), has_last = false
@@ -46,6 +48,8 @@ pub fn read_section(title: Str, line: Int, lines: [Line]) -> Section fails Mista
       groups.sum(group => group.questions.count_of(question))
         <= if question.number <= reader.question_count { 1 } else { 0 }
     }
+
+    invariant exam.can_end_in_order(groups) and has_last == not exam.last_in(groups).is_empty()
 
     start = reader.rest[0].number
     next = reader.group()

@@ -238,6 +238,7 @@ spec fn has_run(was: Session, now: Session, command: Command) -> Bool {
         open.unreadable is none
           and section.title == open.title
           and reading.are_groups_from(section.groups, open.lines)
+          and exam.can_end_in_order(section.groups)
       }
     :finish | :sheet(_) | :correction(_) | :mark =>
       now.sections == was.sections and now.open == was.open
