@@ -255,7 +255,6 @@ proof fn ends_in_order(in_order: [Group], written: [Group]) {
   before = written.size - 1
   marked = last.questions.filter(question => question.is_last)
   ends_in_order(in_order[..before], written[..before])
-  prove last_in(written) == last_in(written[..before]) + marked
   prove in_order[before].has_last() == not marked.is_empty()
   earlier = in_order[..before].filter(group => group.has_last()).flat_map(group => group.questions)
   prove ending == if marked.is_empty() { earlier } else { earlier + in_order[before].questions }

@@ -400,7 +400,6 @@ proof fn wordings_of_group(group: Group, lines: [Line]) {
   passage = group.passage else return wordings_of_question(group.questions[0], lines)
   end = group_size(group)
   wordings_of_questions(group.questions, lines[passage.size..end])
-  split_options(lines[..end], passage.size)
 }
 
 proof fn wordings_of_questions(questions: [Question], lines: [Line]) {
