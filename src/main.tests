@@ -210,7 +210,7 @@ test "the advice for the previous option says when LAST is right, and what to do
 }
 
 // Nothing is saved, so a teacher gets a lost key back by sending the same exam and seed again,
-// perhaps to a later release. If one of the next three tests fails, the key that she gets would no
+// perhaps to a later release. If one of the next four tests fails, the key that she gets would no
 // longer fit the papers that she handed out. So mend the code, and not the expected reply.
 
 const example: [u8] = embed "../examples/quiz.txt"
@@ -238,6 +238,20 @@ test "26 versions with passages, pins, references and a REDO never change" with 
     expect reply.contains("{checks}OK section 2 ")
     expect digest(reply.replace_first(checks, ""))
       == "9f2aed9b519b996f0cd7e97311aa9a275deaf34e751f67fc2952b619d5a0f331"
+  })
+}
+
+test "26 versions with LAST questions, alone and under passages, never change" with scenarios {
+  var text = mixed_exam.utf8_lossy()
+  for start in ["QUESTION 0.25 ", "QUESTION 0 ", "QUESTION 1 ¿Quién?", "QUESTION 1 Its"] {
+    text = text.replace(start, "LAST {start}")
+  }
+
+  with_server(() => {
+    reply = send_last("a", text)
+    papers = reply.find_bytes("VERSION ") else panic("no papers: {reply}")
+    expect digest(reply[papers..])
+      == "b3aacdebf26710fd05cfee7156a573415f569a5f0a9c0437718f8332ad931b9f"
   })
 }
 
