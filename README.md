@@ -21,6 +21,7 @@ A connection carries one exam, as lines of UTF-8. Blank lines, and lines that be
 | `EXAM versions seed title` | Comes first. It asks for 1 to 26 versions, and the seed is a whole number below 2^64. |
 | `SECTION title` … `END SECTION` | A section. Its questions are shuffled within it. |
 | `QUESTION points text` | A question, worth 0 to 1000 points, to two decimal places. |
+| `LAST QUESTION points text` | A question that [stays at the end of its section](#questions-that-stay-last). |
 | `OPTION text`, `ANSWER text` | Its 2 to 26 options, which count as A, B, C and so on. Exactly one is the `ANSWER`. |
 | `LAST OPTION text`, `LAST ANSWER text` | A pinned option. Write these after the others. Pin them all to keep "True, False" in order. |
 | `LITERAL OPTION text`, `LITERAL ANSWER text` | An option to print as it's written. It can be `LAST` too. |
@@ -30,6 +31,12 @@ A connection carries one exam, as lines of UTF-8. Blank lines, and lines that be
 | `FINISH` | Asks for the papers. |
 
 A line may have 16 KiB, and an exam 500 sections and 256 KiB. The lines for [marking](#marking-answer-sheets) are below.
+
+### Questions that stay last
+- Put `LAST` before a `QUESTION`, wherever it is in its section. Several end the section in the order that you wrote them, and the other questions are shuffled ahead of them.
+- It's otherwise a question like the rest. Nothing on the paper shows the mark, and `KEY`, `CREDIT`, `DROP` and `ITEM` name it by where you wrote it.
+- Under a passage, it takes the passage and the passage's other questions along, and they come right before the `LAST` questions.
+- So a passage can't have both kinds of question if it's below another `LAST QUESTION` in its section, since that one would split it. The section is refused with `split_passage`. Mark all of the passage's questions or none, or write it above the section's first `LAST QUESTION`.
 
 ### Options that name other options
 - An option that only names others in plain words is rewritten for you, as are "both A and C", "neither (a) nor (b)" and "B but not D".
@@ -132,21 +139,23 @@ After its sections' usual replies, the example gets this, and the connection clo
 These hold for any exam and any seed.
 
 **Collecting your lines** (src/protocol.stet and src/session.stet)
-- An option is `ANSWER`, `LAST` or `LITERAL` just when that word comes before its text.
+- An option is `ANSWER`, `LAST` or `LITERAL` just when that word comes before its text, and a question is `LAST` just when its line begins with that word.
 - Each line goes to the section that's open, and `REDO` replaces only the section that it names. A section with a line that can't be parsed is never accepted.
 - The papers are made from all of your sections, in order.
 - `MARK` gets those same sections, and every `SHEET`, `CREDIT` and `DROP` line, in order and with its line number.
 
 **Reading a section that's accepted** (src/reading.stet, src/references.stet and src/session.stet)
-- It has each of your questions once, with its text, its points and its options in order.
+- It has each of your questions once, with its text, its points, any `LAST` and its options in order.
 - Each question is under the passage that you wrote it under, or under none if none was open.
+- Its `LAST` questions can end it, in your order, without splitting a passage.
 - The answer is the option that you marked `ANSWER`, and the pinned options are those marked `LAST`.
 - An option keeps its words, apart from the `@` marks on its references. Each reference names the letter that you wrote there, and a `LITERAL` option has none.
 - If a letter with no `@` right before it is taken for a reference, the reply that accepts the section has a `rewritten` line with that option's line number and text.
 
-**Making a version** (src/paper.stet, src/spreading.stet and src/item.stet)
+**Making a version** (src/exam.stet, src/paper.stet, src/spreading.stet and src/item.stet)
 - Each question is there exactly once, in its own section, and the total is the exam's.
 - Each passage is grouped with all of its questions and no others.
+- A section that was accepted ends with its `LAST` questions, in the order that you wrote them.
 - Each of a question's options is there exactly once, and a pinned one hasn't moved.
 - The key points to the option that was marked correct.
 - The new letters for a reference lead to the options that its old letters did. They're in the same order, unless the option was taken for a plain list.
@@ -175,11 +184,12 @@ These hold for any exam and any seed.
 
 ### What's only tested
 What the proofs leave out is only tested, as are the limits and the replies to mistakes.
-- src/audit.tests checks the first eight rules in NOTES.md on the server's replies to generated exams, from the text alone. They have 1 to 26 versions, `REDO`, `LITERAL` and `MORE`, and options that name later options or ones that name others.
+- src/audit.tests checks rules 1 to 8 and 11 of NOTES.md on the server's replies to generated exams, from the text alone. They have 1 to 26 versions, `REDO`, `LITERAL`, `MORE` and `LAST QUESTION`, and options that name later options or ones that name others.
+- src/exam.tests tries every mix of passages and `LAST` in a section of up to four questions. Each has to get all of the orders that the rules allow and no others, and to be refused just when there's none.
 - src/by_hand.tests marks generated classes from the text of their printed papers, and the server's whole reply has to match. It also has students choose the same options on every version.
 - src/guesses.tests puts options together from awkward pieces, and works out the `CHECK` line that each should get from its characters and its papers.
 - src/references.tests and src/places.tests try many spellings of a reference, and of "all of the above". Each has to be rewritten or refused.
-- src/main.tests fixes every version of three exams, letter for letter, so that a release that changed them would fail. They are the example, test/golden/mixed.txt and a long one.
+- src/main.tests fixes every version of four exams, letter for letter, so that a release that changed them would fail. They are the example, a long one, and test/golden/mixed.txt with and without `LAST` questions.
 - test/run.py sends the largest exams and classes, and many at once, to the built server. One comes from a client that reads nothing until it has sent it all.
 
 ## The code
