@@ -136,7 +136,7 @@ After its sections' usual replies, the example gets this, and the connection clo
 | `ERR no_such_question`, `ERR no_such_option` | In place of all of those, with the line number of a `CREDIT` or `DROP` that's mistyped or names what isn't there. |
 
 ## What's proved
-These hold for any exam and any seed.
+These hold for any exam and any seed. They don't promise that an option still means the same once it's shuffled: see [where the proofs stop](#where-the-proofs-stop).
 
 **Collecting your lines** (src/protocol.stet and src/session.stet)
 - An option is `ANSWER`, `LAST` or `LITERAL` just when that word comes before its text, and a question is `LAST` just when its line begins with that word.
@@ -158,8 +158,8 @@ These hold for any exam and any seed.
 - A section that was accepted ends with its `LAST` questions, in the order that you wrote them.
 - Each of a question's options is there exactly once, and a pinned one hasn't moved.
 - The key points to the option that was marked correct.
-- The new letters for a reference lead to the options that its old letters did. They're in the same order, unless the option was taken for a plain list.
-- Every answer has a letter to go to, and the one that's chosen is one that it may move to.
+- The new letters for a reference lead to the options that its old letters did. They keep their order, unless the server takes the option for a plain list such as "A, B and C", whose letters it sorts.
+- Spreading the answers always finds a letter for each one, without moving a pinned option.
 
 **Printing it** (src/printing.stet)
 - The text is exactly that version: its number and your title, its questions numbered from 1, each passage right before its questions, each option after its letter, and then the key and the total.
@@ -171,16 +171,18 @@ These hold for any exam and any seed.
 - A sheet gets the points of just those questions where a credited option is at the student's letter. It misses all the others that aren't dropped.
 - With no `CREDIT` or `DROP` for a question, just the letter on that version's key earns its points, capital or small.
 - Two sheets that choose the same options get the same points, on any two versions.
-- Given each version's count of right answers and the number of questions, a doubt is raised just when it should be, and names the right version. Given the sheets' points, their mean is rounded rightly.
+- A `DOUBT` follows [its rule above](#marking-answer-sheets), and the mean is rounded to two places, halves up. Gathering the counts and points that they're worked out from is only tested.
 
 ### Where the proofs stop
 - They say what an accepted exam gives, and not that a valid exam is accepted.
-- They begin at a line that's been split into its command, numbers and text, and end at a reply's or a version's text, before it's sent. They don't cover how src/talk.stet passes one step's result to the next, or how many versions it sends. They take on trust how a number of points is written out.
-- They don't say which letters in an option are references, or which references are a plain list. Nor do they say which options speak of those above them. All three are judged from English wording.
+- They don't cover how a line's command, numbers and text are picked out, or how a number of points is written out.
+- They cover each step by itself. Passing one step's result to the next, and sending you every version, is only tested.
+- They don't say which letters in an option are references, even those with `@`. Nor do they say which references are a plain list or a range, or which options speak of those above them. The server judges that from the wording, and [can get it wrong](REVIEWS.md). It shuffles "None of the animals listed above", and sorts the letters of "The answer is A and B is wrong".
 - They don't say which options get a `kept` line, that no `CHECK` line is needless or out of order, or whether an `@` is a mark or part of an address.
-- For marking, they don't say that `MARK` makes the papers that `FINISH` did, or that each sheet is scored against its own version. Nor do they cover how a sheet's version and answers or a correction's question and letters are read, which sheets and corrections are refused, what's passed to the doubt and the mean, the `ITEM` counts, the total or the reply's text.
+- They don't say that `MARK` makes the papers that `FINISH` did, or that each sheet is scored against its own version.
+- They don't cover how a `SHEET`, `CREDIT` or `DROP` line is read or when it's refused, the `ITEM` counts, the total on the `CLASS` line, or how the marks are written out.
 - They don't say that anything is shuffled, how the answers are spread, or that a later release gives the same papers.
-- They're about calls that return, and they rely on Stet's libraries. That counts and totals don't overflow, which the limit on an exam's size rules out, is checked at run time. So are the places where an option's text is cut, and that a question's letters are all among its options. A failed check would end that connection without `DONE`.
+- They rely on Stet's libraries, and don't promise that a reply is finished. The server checks as it runs that no count or total overflows, that an option's text is cut in valid places, and that a question's letters are all among its options. A failed check would end that connection without `DONE`.
 
 ### What's only tested
 What the proofs leave out is only tested, as are the limits and the replies to mistakes.
