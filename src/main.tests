@@ -647,3 +647,82 @@ test "no papers are made while LAST would split a passage" with scenarios {
     ]
   })
 }
+
+// The options begin on line 4. With four that aren't pinned, the keys are A, C, D and B.
+fn exam_with(options: Str) -> Text {
+  "EXAM 4 1 T\nSECTION s\nQUESTION 1 Which is a mammal?\n{options}\nEND SECTION\n"
+}
+
+// An exam with this as its last option, on line 7.
+fn mammals_and(line: Str) -> Text { exam_with("OPTION Whale\nOPTION Shark\nOPTION Bat\n{line}") }
+
+// Expects the section to be refused and no papers to be made, and returns the advice.
+fn expect_refused(text: Str, code: Str, line: Int = 7) -> Text {
+  reply = send("refused {text}", "{text}FINISH\n").lines().map(sent => Text(sent))
+  expect reply.map(sent => Text(sent.cut(':').0))
+    == ["OK exam versions 4", "REFUSED section 1 {code} line {line}", "MISSING section 1"]
+  reply[1].cut(':').1 else panic("no advice")
+}
+
+// The reply to an exam of one question.
+data Papers { checks: Size, keys: Text, options: List<List<Text>>, answers: List<Text> }
+
+fn papers_for(text: Str) -> Papers {
+  reply = send_last("accepted {text}", "{text}FINISH\n")
+  keys = keys_of(reply).map(key => key.0).join("")
+  options = reply.split_text("VERSION ")[1..].map(printed => {
+    printed.lines().filter(line => line.starts_with("OPTION ")).map(line => Text(line[9..]))
+  })
+
+  answers = List.filled_by(keys.size, at => options[at][keys.bytes[at] - 'A'])
+  Papers { checks: reply.count("\nCHECK "), keys, options, answers }
+}
+
+fn expect_as_written(option: Str) {
+  expect papers_for(mammals_and("ANSWER {option}")).answers == List.filled(4, Text(option))
+}
+
+// Also expects LITERAL to give her the keys that she got when the option was still accepted.
+fn expect_refused_unless_literal(option: Str, code: Str) -> Text {
+  papers = papers_for(mammals_and("LITERAL ANSWER {option}"))
+  expect papers.checks == 0 and papers.keys == "ACDB"
+  expect papers.answers == List.filled(4, Text(option))
+  expect_refused(mammals_and("ANSWER {option}"), code)
+}
+
+test "an option that begins with an amount and speaks of those above isn't shuffled"
+    with scenarios {
+  with_server(() => {
+    for option in [
+      "None of the animals listed above",
+      "All three above",
+      "NONE OF THE REASONS GIVEN ABOVE.",
+      "All of the earlier options",
+      "All of the preceding reasons",
+      "Both A and B above",
+      "All above 50 kg",
+    ] {
+      _ = expect_refused_unless_literal(option, "unpinned_above")
+    }
+
+    for option in ["Above the clouds", "Ten or above", "The previous year", "All of these"] {
+      expect_as_written(option)
+    }
+
+    pinned = papers_for(mammals_and("LAST ANSWER None of the animals listed above"))
+    expect pinned.keys == "DDDD"
+    expect pinned.answers == List.filled(4, Text("None of the animals listed above"))
+  })
+}
+
+test "sheets for an option that's refused are marked once it's LITERAL" with scenarios {
+  marking = "SHEET 2 C Bo\nMARK\n"
+  with_server(() => {
+    expect send("a", mammals_and("ANSWER All three above") + marking)
+        .lines()
+        .map(line => Text(line.cut(':').0))
+      == ["OK exam versions 4", "REFUSED section 1 unpinned_above line 7", "MISSING section 1"]
+    expect send_last("b", mammals_and("LITERAL ANSWER All three above") + marking).lines()[2]
+      == "SCORE version 2 points 1 missed none: Bo"
+  })
+}
