@@ -47,6 +47,12 @@ A line may have 16 KiB, and an exam 500 sections and 256 KiB. The lines for [mar
 - "All of the above" and the like are refused unless they're `LAST` or `LITERAL`. `LAST` is only right if you mean all of the options above, since it doesn't keep their order. Name "the previous option" or "the first two" by letter, with `@`.
 - Letters in a question or a passage are never rewritten.
 
+### More wordings that are refused
+Each of these would spoil a paper, so it's refused at its line, unless it's `LITERAL`. If an earlier release accepted it, marking it `LITERAL` gives you your old keys back. Each rule is a simple one, so read your papers for what it misses.
+
+- **"None of the animals listed above"** gets `unpinned_above`, as does any option that isn't `LAST`, whose first word is all, none, both, neither, either or any, and which has above, below, earlier, previous or preceding as a later word, capital or small. That takes in "All above 50 kg", which you can mark `LITERAL`.
+  - It misses other words, as in "Each animal listed above", "Two of the earlier ones" and "All of these", which are shuffled with no warning.
+
 ## What comes back
 | Reply | When |
 |-|-|
@@ -177,7 +183,7 @@ These hold for any exam and any seed. They don't promise that an option still me
 - They say what an accepted exam gives, and not that a valid exam is accepted.
 - They don't cover how a line's command, numbers and text are picked out, or how a number of points is written out.
 - They cover each step by itself. Passing one step's result to the next, and sending you every version, is only tested.
-- They don't say which letters in an option are references, even those with `@`. Nor do they say which references are a plain list or a range, or which options speak of those above them. The server judges that from the wording, and [can get it wrong](REVIEWS.md). It shuffles "None of the animals listed above", and sorts the letters of "The answer is A and B is wrong".
+- They don't say which letters in an option are references, even those with `@`. Nor do they say which references are a plain list or a range, or which options speak of those above them. The server judges that from the wording, and [can get it wrong](REVIEWS.md). It sorts the letters of "The answer is A and B is wrong".
 - They don't say which options get a `kept` line, that no `CHECK` line is needless or out of order, or whether an `@` is a mark or part of an address.
 - They don't say that `MARK` makes the papers that `FINISH` did, or that each sheet is scored against its own version.
 - They don't cover how a `SHEET`, `CREDIT` or `DROP` line is read or when it's refused, the `ITEM` counts, the total on the `CLASS` line, or how the marks are written out.

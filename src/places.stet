@@ -15,11 +15,19 @@ table role_of(word: Str) -> Role {
   else                                => :other
 }
 
+const amounts: List<Text> = ["all", "none", "both", "neither", "either", "any"]
+const directions: List<Text> = ["above", "below", "earlier", "previous", "preceding"]
+
 pub fn depends_on_place(text: Str) -> Bool {
   lower = text.lower_ascii()
   words = unicode
     .split_where(lower, c => not unicode.is_letter(c) and not unicode.is_digit(c))
     .filter(word => not word.is_empty())
+
+  // She may call the options anything, as in "none of the animals listed above".
+  if words is [first, ..] and amounts.has(first) and words.any(word => directions.has(word)) {
+    return true
+  }
 
   // These count whatever follows them.
   spaced = " {words.join(" ")}"

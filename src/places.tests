@@ -19,21 +19,33 @@ test "any way of speaking of the options above or below depends on its place" {
   expect depends_on_place("{each("All", "None", "Both")} above{ending}")
 }
 
+test "an option that begins with an amount depends on its place, whatever is above or below" {
+  expect depends_on_place(
+    each(
+      "Both above and below",
+      "Neither above nor below",
+      "All above 50 kg",
+      "None below the equator",
+      "Any of the animals below",
+    )
+  )
+}
+
 test "other things may be above, below or previous" {
   expect not depends_on_place(
     each(
       "Above",
       "Above the clouds",
-      "Both above and below",
-      "Neither above nor below",
       "Bathe above the knee",
-      "All above 50 kg",
-      "None below the equator",
       "Temperatures of below zero",
       "The previous year",
       "The following day",
       "A choice following surgery",
       "All of these",
+      "Above all",
+      "Nearly all above 50 kg",
+      "Allies below the equator",
+      "Both previously extinct",
     )
   )
 }
