@@ -726,3 +726,32 @@ test "sheets for an option that's refused are marked once it's LITERAL" with sce
       == "SCORE version 2 points 1 missed none: Bo"
   })
 }
+
+test "an @ that touches an accent or a letter outside A to Z is refused" with scenarios {
+  with_server(() => {
+    for option in [
+      "@Aと@Cの両方",
+      "@A和@C都对",
+      "@A와 @C",
+      "选项@A",
+      "josé@b.com",
+      "jose\u{301}@b.com",
+    ] {
+      advice = expect_refused_unless_literal(option, "unclear_reference")
+      expect advice.contains("put spaces around the @ and its letter")
+        and advice.contains("LITERAL")
+    }
+
+    expect papers_for(mammals_and("ANSWER @A と @C の両方")).answers[0] == "D と B の両方"
+    for option in [
+      "a@b.com",
+      "ann@bé.org",
+      "josé@gmail.com",
+      "jose\u{301}@gmail.com",
+      "@Override",
+      "@Xと@Y",
+    ] {
+      expect_as_written(option)
+    }
+  })
+}
