@@ -1,5 +1,6 @@
 // Puts wordings together whose meaning is known, and reads the papers as a student would. Each
 // has to mean on every version what it did where she wrote it, unless it's refused.
+import ./exam
 import ./samples { papers_of, section_of }
 
 const animals: List<Text> = ["OPTION Whale", "OPTION Shark", "ANSWER Bat"]
@@ -31,4 +32,50 @@ test "an option that's about all of those above it is never printed above any of
     expect versions_with(["LAST OPTION {option}"]).map(printed => printed[3])
       == List.filled(8, option)
   }
+}
+
+// The letter that this animal has on a version.
+fn letter_of(animal: Str, printed: [Text]) -> Char {
+  exam.format_letter(printed.find_where(option => option == animal) else panic("no {animal}"))
+}
+
+// Letters of several scripts and cases, and accents that are characters of their own.
+const foreign: List<Text> = [
+  "と",
+  "ー",
+  "和",
+  "와",
+  "\u{1112}\u{1161}",
+  "ก",
+  "ท\u{e35}",
+  "क\u{93e}",
+  "و",
+  "ו",
+  "Я",
+  "ß",
+  "é",
+  "e\u{301}",
+  "e\u{323}\u{302}",
+  "𠮷",
+]
+
+test "a marked letter follows its option, whatever script it touches" {
+  word = each(foreign)
+  for frame in ["%#", "#%", "#%#", "(%)#", "#(%)", "# % #", "%、#", "#。%#"] {
+    written = frame.replace("#", word)
+    for mark in ["@B", "@b"] {
+      versions = versions_with(["OPTION {written.replace("%", mark)}"])
+      for printed in versions {
+        expect printed.has(written.replace("%", "{letter_of("Shark", printed)}"))
+      }
+
+      if frame == "# % #" { expect versions.size == 8 }
+    }
+  }
+}
+
+test "an address is never changed, whatever its name ends with" {
+  address =
+    "jos{each(foreign + ["e", "2"])}@{each("b.com", "C.org", "bé.fr", "gmail.com", "x.org")}"
+  expect versions_with(["OPTION {address}"]).all(printed => printed.has(address))
 }
