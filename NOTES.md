@@ -26,8 +26,8 @@
 - Asking for more versions leaves the first ones as they were. Changing one section doesn't reorder another's questions, though it may reorder their options.
 - A plain reference such as "A and C" is doubtful if the passage, the question or its other options use every one of its letters for something else, in the same case.
 - A rewritten letter is a capital. A plain list of letters is put back in alphabetical order, but letters marked with `@` keep theirs, as do those of "(A, B) or C", "A or (B is false)" and "A, and B is false".
-- Once an option has a letter marked with `@`, its unmarked letters are left alone, unless it seems to lack a mark, as "both @A and C" does. That's refused, and "vitamin A and @C" isn't. An `@` that's joined to the word before it, as in `a@b.com`, isn't a mark.
-- For a `CHECK` line, any white space after an "A" is a space, and a raised or lowered digit isn't a digit, so "B₁₂" gets a line. An accent that's sent as a character of its own is part of its letter, so "ça" gets none. With such an accent, "josé@b.com" is rewritten as though it had a mark, and gets a `rewritten` line.
+- Once an option has a letter marked with `@`, its unmarked letters are left alone, unless it seems to lack a mark, as "both @A and C" does. That's refused, and "vitamin A and @C" isn't. An `@` that's joined to a plain letter or a digit before it, as in `a@b.com`, isn't a mark. One that touches another script or an accent is refused before a range or a missing mark is looked for.
+- For a `CHECK` line, any white space after an "A" is a space, and a raised or lowered digit isn't a digit, so "B₁₂" gets a line. An accent that's sent as a character of its own is part of its letter, so "ça" gets none.
 - An option that names others is shuffled like any other unless it's pinned. It can't name itself, or a later option that also names others.
 - A question or a passage that says "see question 3" or "Why is option A wrong?" is printed as it is, even with `@`. She has to pin all of the options of a question that names one.
 - A refused section reports one mistake at a time. A refused `REDO` leaves its section missing, even if that had been accepted before.

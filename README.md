@@ -52,6 +52,8 @@ Each of these would spoil a paper, so it's refused at its line, unless it's `LIT
 
 - **"None of the animals listed above"** gets `unpinned_above`, as does any option that isn't `LAST`, whose first word is all, none, both, neither, either or any, and which has above, below, earlier, previous or preceding as a later word, capital or small. That takes in "All above 50 kg", which you can mark `LITERAL`.
   - It misses other words, as in "Each animal listed above", "Two of the earlier ones" and "All of these", which are shuffled with no warning.
+- **`@Aと@Cの両方` and `josé@b.com`** get `unclear_reference`. Wherever `@` is followed by one of the question's letters, the server looks at the characters on either side of those two. It refuses the option if one is an accent or a letter outside A to Z, and neither is a plain A to Z or 0 to 9. Put spaces around the `@` and its letter, as in `@A と @C の両方`, or mark an address `LITERAL`.
+  - It misses a mark that touches a plain letter or any digit, as in `@Aand`, `2@Aと` and `@A２`, and a full-width `＠` or `Ａ`. Those are printed as written, perhaps with no warning.
 
 ## What comes back
 | Reply | When |

@@ -41,7 +41,8 @@ test "so do more pieces, among any number of options" (pieces: Pieces, count: Op
   try_answer(pieces, count)
 }
 
-// The answer is the last of `count` options. If it's refused, that has to be all that she's told.
+// The answer is the last of `count` options. If it's refused, that has to be all that she's told,
+// and she's told to add spaces just when an @ needs them.
 fn try_answer(pieces: [Piece], count: OptionCount) {
   text = Text(pieces.map(piece => piece.text).join("").trim())
   options = "OPTION whale\n".repeat(count - 1)
@@ -58,12 +59,14 @@ fn try_answer(pieces: [Piece], count: OptionCount) {
     }
   }
 
+  written = text.char_list()
+  expect replies[1].contains("put spaces around")
+    == places_in(written).any(at => needs_spaces(written, at, count))
   if printed.is_empty() {
     expect replies[1].starts_with("REFUSED") and replies[1].lines().size == 1
     return
   }
 
-  written = text.char_list()
   start = "CHECK section 1 line {3 + count}"
   warning = if printed.any(option => changes_unmarked(written, option.char_list())) {
     "{start} rewritten: {text}\n"
@@ -95,6 +98,14 @@ fn could_name_option(written: [Char], at: Int, count: OptionCount) -> Bool {
     and not is_letter_or_digit(written.get(at - 1))
     and not is_letter_or_digit(written.get(at + 1))
     and not (letter == 'a' and written.get(at + 1) is some(' ' | '\u{a0}'))
+}
+
+fn needs_spaces(written: [Char], at: Int, count: OptionCount) -> Bool {
+  sides = [written.get(at - 2), written.get(at + 1)]
+  written.get(at - 1) is some('@')
+    and "abcdefghijklmnopqrstuvwxyz"[..count].char_list().has(written[at].lower_ascii())
+    and sides.any(side => side is some('я' | 'é' | '\u{301}'))
+    and not sides.any(side => side is some('A'..='Z' | 'a'..='z' | '2'))
 }
 
 fn is_marked(written: [Char], at: Int) -> Bool {

@@ -66,7 +66,9 @@ test "a marked letter follows its option, whatever script it touches" {
     for mark in ["@B", "@b"] {
       versions = versions_with(["OPTION {written.replace("%", mark)}"])
       for printed in versions {
-        expect printed.has(written.replace("%", "{letter_of("Shark", printed)}"))
+        // With a plain letter after it, it's the start of a word such as @Override.
+        wanted = if written.contains("%e") { Text(mark) } else { "{letter_of("Shark", printed)}" }
+        expect printed.has(written.replace("%", wanted))
       }
 
       if frame == "# % #" { expect versions.size == 8 }

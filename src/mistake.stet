@@ -27,6 +27,7 @@ pub table Problem    | advice: Str {
   no_such_option     | "this names an option that isn't there; if it names none, mark it LITERAL"
   circular_reference | "this names itself, or a later option that names others; if it names none, mark it LITERAL"
   unclear_reference  | "put @ before each letter that names an option, or mark this LITERAL"
+  crowded_mark       | "put spaces around the @ and its letter, or mark this LITERAL"
   half_marked        | "put @ before every letter that names an option, and a word such as point before any other"
   letter_range       | "a range can't be shuffled, so name each of its options; if it isn't a range, reword it"
   unpinned_above     | "this speaks of the options above or below it; LAST is only right if you mean all of the options above, and otherwise name them by letter with @; if it names none, mark it LITERAL"
@@ -40,6 +41,7 @@ pub table Problem    | advice: Str {
 
 // A problem's name is its code on the wire, unless it shares a code and needs advice of its own.
 table code_of(problem: Problem) -> Str {
+  :crowded_mark     => "unclear_reference"
   :class_too_large  => "too_large"
   :incomplete_sheet => "missing_text"
   :bad_credit       => "no_such_option"

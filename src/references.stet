@@ -47,16 +47,14 @@ pub fn read(text: Str, option_count: Size, labels: Set<Text> = Set()) -> Wording
   claim if succeeds { is_cut_from(result, text) }
   claim if succeeds { is_cut_at_marks(result, text) or result.guess == :rewritten }
 
+  if has_crowded_mark(text, option_count) { fail Problem.crowded_mark }
+
   tokens = tokenize(text)
   marked = tokens.filter(token => token.is_marked_in(text))
   if not marked.is_empty() {
     if has_marked_range(text, tokens) { fail Problem.letter_range }
     if is_half_marked(text, tokens, option_count) { fail Problem.half_marked }
-
-    // An @ isn't her mark in "josé@b.com", even if the accent is a character of its own.
-    is_sure = marked.all(token => not adjoins_accent(text, token.at - 1, token.at + 1))
-    guess: Guess? = if is_sure { guess_at_rest(text, tokens, option_count) } else { :rewritten }
-    return Wording { ..cut_at(text, marked), guess }
+    return Wording { ..cut_at(text, marked), guess: guess_at_rest(text, tokens, option_count) }
   }
 
   // Letters such as those of "X or Y" and "I only" aren't any option's.
@@ -73,6 +71,27 @@ pub fn read(text: Str, option_count: Size, labels: Set<Text> = Set()) -> Wording
 
   if may_hold_reference(text, tokens, option_count) { fail Problem.unclear_reference }
   Wording { texts: [text], guess: guess_at_rest(text, tokens, option_count) }
+}
+
+// True of "@Aと@Cの両方" and "josé@b.com". Many languages put no space between words, so there's no
+// telling a mark from part of an address, unless it touches a plain letter or digit.
+fn has_crowded_mark(text: Str, option_count: Size) -> Bool {
+  chars = text.char_list()
+  for at, c in chars {
+    if c != '@' or not is_option_letter(chars.get(at + 1), option_count) { continue }
+
+    sides = [chars.get(at - 1), chars.get(at + 2)].filter_map(side => side)
+    if sides.any(side => unicode.is_letter(side) or is_accent(side))
+        and not sides.any(side => side is 'A'..='Z' | 'a'..='z' | '0'..='9') {
+      return true
+    }
+  }
+
+  false
+}
+
+fn is_option_letter(c: Char?, option_count: Size) -> Bool {
+  c?.lower_ascii() is some(small) and 0 <= Int(small) - 'a' < option_count
 }
 
 // Leaving the unmarked letters alone is a guess too, if one of them could name an option.
