@@ -755,3 +755,20 @@ test "an @ that touches an accent or a letter outside A to Z is refused" with sc
     }
   })
 }
+
+test "letters aren't sorted across two statements" with scenarios {
+  with_server(() => {
+    for option in ["The answer is A and B is wrong", "The correct answer is A, B and C are wrong"] {
+      _ = expect_refused_unless_literal(option, "unclear_reference")
+    }
+
+    for (written, printed) in [
+      ("The answer is @A and @B is wrong", "The answer is D and C is wrong"),
+      ("The answer is A but B is wrong", "The answer is D but C is wrong"),
+      ("The answer is A and B", "The answer is C and D"),
+      ("A and B are wrong", "C and D are wrong"),
+    ] {
+      expect papers_for(mammals_and("ANSWER {written}")).answers[0] == printed
+    }
+  })
+}
