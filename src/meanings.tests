@@ -3,12 +3,13 @@
 import ./exam
 import ./samples { papers_of, section_of }
 
-const animals: List<Text> = ["OPTION Whale", "OPTION Shark", "ANSWER Bat"]
+const animals: List<Text> = ["Whale", "Shark", "Bat"]
 
-// Returns the options on each of eight versions, or no versions if the question is refused.
+// Asks a question with the animals and then these option lines. Returns the options on each of
+// eight versions, or no versions if it's refused.
 fn versions_with(options: [Text]) -> List<List<Text>> {
-  lines = ["QUESTION 1 Which?"] + animals + options
-  section = section_of(lines.map(line => line[..])) catch _ { return [] }
+  text = "QUESTION 1 Which?\nANSWER {animals.join("\nOPTION ")}\n{options.join("\n")}"
+  section = section_of(text.lines()) catch _ { return [] }
   papers_of([section], 1, 8).map(dealt => {
     item = dealt.parts[0].blocks[0].items[0]
     List.filled_by(item.order.size, letter => item.option(letter))
@@ -80,4 +81,28 @@ test "an address is never changed, whatever its name ends with" {
   address =
     "jos{each(foreign + ["e", "2"])}@{each("b.com", "C.org", "bé.fr", "gmail.com", "x.org")}"
   expect versions_with(["OPTION {address}"]).all(printed => printed.has(address))
+}
+
+// Puts the animals' letters on this version in place of %W, %S and %B.
+fn with_letters(pattern: Str, printed: [Text]) -> Text {
+  var text = Text(pattern)
+  for animal in animals {
+    text = text.replace("%{animal[..1]}", "{letter_of(animal, printed)}")
+  }
+
+  text
+}
+
+test "of two statements, each is about the same options on every version" {
+  start = each("The answer is", "the right choices ARE", "Correct is option")
+  ending = each("is wrong", "ARE false.", "is not", "only is incorrect", "(is false)")
+  for joint in [" and ", " or ", " & ", ", and ", " but ", "; ", ", "] {
+    for (first, second) in [("%W", "%S"), ("(%B)", "(%W)"), ("%S, %B", "%W"), ("%W", "%B or %S")] {
+      pattern = "{start} {first}{joint}{second} {ending}"
+      plain = versions_with(["OPTION {with_letters(pattern, animals)}"])
+      marked = versions_with(["OPTION {with_letters(pattern.replace("%", "@%"), animals)}"])
+      expect marked.size == 8
+      expect (plain + marked).all(printed => printed.has(with_letters(pattern, printed)))
+    }
+  }
 }
