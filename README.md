@@ -54,6 +54,8 @@ Each of these would spoil a paper, so it's refused at its line, unless it's `LIT
   - It misses other words, as in "Each animal listed above", "Two of the earlier ones" and "All of these", which are shuffled with no warning.
 - **`@Aと@Cの両方` and `josé@b.com`** get `unclear_reference`. Wherever `@` is followed by one of the question's letters, the server looks at the characters on either side of those two. It refuses the option if one is an accent or a letter outside A to Z, and neither is a plain A to Z or 0 to 9. Put spaces around the `@` and its letter, as in `@A と @C の両方`, or mark an address `LITERAL`.
   - It misses a mark that touches a plain letter or any digit, as in `@Aand`, `2@Aと` and `@A２`, and a full-width `＠` or `Ａ`. Those are printed as written, perhaps with no warning.
+- **"The answer is A and B is wrong"** gets `unclear_reference`, as does any option whose letters would be sorted, if it has "is" or "are" both before its first letter and after its last. Put `@` before each letter, which keeps them in your order.
+  - It misses two statements that lack one of those verbs, as in "The answer is A and B wrong". Their letters are sorted, with only a `rewritten` line.
 
 ## What comes back
 | Reply | When |
@@ -185,7 +187,7 @@ These hold for any exam and any seed. They don't promise that an option still me
 - They say what an accepted exam gives, and not that a valid exam is accepted.
 - They don't cover how a line's command, numbers and text are picked out, or how a number of points is written out.
 - They cover each step by itself. Passing one step's result to the next, and sending you every version, is only tested.
-- They don't say which letters in an option are references, even those with `@`. Nor do they say which references are a plain list or a range, or which options speak of those above them. The server judges that from the wording, and [can get it wrong](REVIEWS.md). It sorts the letters of "The answer is A and B is wrong".
+- They don't say which letters in an option are references, even those with `@`. Nor do they say which references are a plain list or a range, or which options speak of those above them. The server judges that from the wording, and [can get it wrong](#more-wordings-that-are-refused).
 - They don't say which options get a `kept` line, that no `CHECK` line is needless or out of order, or whether an `@` is a mark or part of an address.
 - They don't say that `MARK` makes the papers that `FINISH` did, or that each sheet is scored against its own version.
 - They don't cover how a `SHEET`, `CREDIT` or `DROP` line is read or when it's refused, the `ITEM` counts, the total on the `CLASS` line, or how the marks are written out.

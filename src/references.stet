@@ -66,7 +66,9 @@ pub fn read(text: Str, option_count: Size, labels: Set<Text> = Set()) -> Wording
 
     wording = cut_at(text, tokens)
     is_set_apart = is_grouped(wording) or has_aside(text, wording.letters.size)
-    return Wording { ..wording, is_list: is_list(tokens) and not is_set_apart, guess: :rewritten }
+    will_be_sorted = is_list(tokens) and not is_set_apart
+    if will_be_sorted and has_verb_at_each_end(tokens) { fail Problem.unclear_reference }
+    return Wording { ..wording, is_list: will_be_sorted, guess: :rewritten }
   }
 
   if may_hold_reference(text, tokens, option_count) { fail Problem.unclear_reference }
@@ -201,6 +203,14 @@ fn is_list(tokens: [Token]) -> Bool {
 
   tokens[last - 1].role is :joiner
     and tokens[first..last - 1].all(token => token.role is :letter(_) | :comma)
+}
+
+// True of "the answer is A and B is wrong", whose letters look like one list but are in two
+// clauses.
+fn has_verb_at_each_end(tokens: [Token]) -> Bool {
+  first = tokens.find_where(token => token.is_letter()) else return false
+  last = tokens.find_last_where(token => token.is_letter()) else return false
+  tokens[..first].any(token => token.is_verb()) and tokens[last..].any(token => token.is_verb())
 }
 
 // True if parentheses set some letters apart, as in "(A, B) or C" but not in "(a), (b) or (c)".
@@ -386,6 +396,8 @@ fn Token.is_label_in(self, text: Str) -> Bool {
 }
 
 fn Token.is_word(self, word: Str) -> Bool { @text.equals_no_case_ascii(word) }
+
+fn Token.is_verb(self) -> Bool { @is_word("is") or @is_word("are") }
 
 fn Token.is_joining_word(self) -> Bool { @role is :joiner | :loose_joiner | :qualifier }
 
