@@ -772,3 +772,29 @@ test "letters aren't sorted across two statements" with scenarios {
     }
   })
 }
+
+// An exam with these two options on lines 6 and 7.
+fn fox_rabbit_and(first: Str, second: Str) -> Text {
+  exam_with("OPTION Fox\nOPTION Rabbit\n{first}\n{second}")
+}
+
+test "letters aren't sorted if only their order tells two options apart" with scenarios {
+  with_server(() => {
+    for other in ["B and A", "@B and @A", "b AND  a", "(b) and (a)."] {
+      _ = expect_refused(fox_rabbit_and("ANSWER A and B", "OPTION {other}"), "unclear_reference", 6)
+    }
+
+    _ = expect_refused(fox_rabbit_and("ANSWER @A and @B", "OPTION B and A"), "unclear_reference", 7)
+
+    marked = papers_for(fox_rabbit_and("ANSWER @A and @B", "OPTION @B and @A"))
+    expect marked.options[0] == ["D and C", "C and D", "Rabbit", "Fox"] and marked.keys[..1] == "A"
+    expect papers_for(fox_rabbit_and("ANSWER A and B", "OPTION B or A")).options[0][..2]
+      == ["C and D", "C or D"]
+    expect papers_for(fox_rabbit_and("ANSWER A but not B", "OPTION B but not A")).options[0][..2]
+      == ["D but not C", "C but not D"]
+
+    literal = papers_for(fox_rabbit_and("LITERAL ANSWER A and B", "LITERAL OPTION B and A"))
+    expect literal.checks == 0 and literal.keys == "ACDB"
+    expect literal.answers == List.filled(4, Text("A and B"))
+  })
+}
