@@ -41,6 +41,20 @@ pub spec fn woven(texts: [Text], letters: [Letter]) -> [u8] {
   woven(texts[..texts.size - 1], letters[..letters.size - 1]) + capital(letter) + last.bytes
 }
 
+// Whether only the order of their letters tells these apart, as with "A and B" and "B and A".
+pub spec fn differ_in_order(first: Wording, second: Wording) -> Bool {
+  first.texts == second.texts
+    and first.letters != second.letters
+    and is_permutation(first.letters, second.letters)
+}
+
+// Whether no option will have its letters sorted when their order tells it from another.
+pub spec fn keeps_orders(options: [Wording]) -> Bool {
+  every first in options {
+    every second in options { not (differ_in_order(first, second) and first.is_list) }
+  }
+}
+
 pub spec fn capital(letter: Int) -> [u8] {
   if 0 <= letter < 26 { ["ABCDEFGHIJKLMNOPQRSTUVWXYZ".bytes[letter]] } else { [] }
 }
@@ -210,6 +224,16 @@ pub fn parse_letter(byte: u8) -> Letter? {
     'a'..='z' => Letter(byte - 'a')
     else => none
   }
+}
+
+// The same words with other letters in them make another text.
+pub proof fn woven_apart(texts: [Text], first: [Letter], second: [Letter]) {
+  require texts.size == first.size + 1, first.size == second.size
+  claim first == second or woven(texts, first) != woven(texts, second)
+
+  if first.is_empty() { return }
+  before = first.size - 1
+  woven_apart(texts[..before + 1], first[..before], second[..before])
 }
 
 // In these lemmas, `in_order` is `written` with each group's questions shuffled, and `shuffled` is

@@ -50,6 +50,20 @@ spec fn Item.letters_for(self, wording: Wording) -> [Letter] {
   if wording.is_list { letters.sorted() } else { letters }
 }
 
+// Two options that differ only in the order of their letters are never printed alike.
+pub proof fn Item.tells_orders_apart(self, first: Letter, second: Letter) {
+  require first < @order.size, second < @order.size, exam.keeps_orders(@question.options)
+
+  spec one = @question.options[@order[first]]
+  spec other = @question.options[@order[second]]
+  claim if exam.differ_in_order(one, other) { @option_text(first) != @option_text(second) }
+
+  if not exam.differ_in_order(one, other) { return }
+  prove exam.differ_in_order(other, one)
+  prove not one.is_list and not other.is_list
+  exam.woven_apart(one.texts, @letters_named_by(first), @letters_named_by(second))
+}
+
 // Returns the option that's printed at this letter.
 pub fn Item.option(self, letter: Letter) -> Text {
   require letter < @order.size

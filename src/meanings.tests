@@ -106,3 +106,35 @@ test "of two statements, each is about the same options on every version" {
     }
   }
 }
+
+// What a student makes of an option, who doesn't go by its case, spacing or punctuation.
+fn as_read(option: Str) -> List<Char> {
+  option.lower_ascii().char_list().filter(c => c is 'a'..='z')
+}
+
+test "options that name the same animals in different orders are never printed alike" {
+  frame = each("1, 2 and 3", "either 1, 2, or 3", "1, 2 & 3 are true", "1 but not 2 or 3")
+  pin = each("", "LAST ")
+  styles = ["%", "@%", "(%)", " '@%' "]
+  for first_style in styles {
+    for second_style in styles {
+      for order in ["ACB", "bac", "CBA", "bca"] {
+        first = "{pin}OPTION {fill_in(frame, first_style, "ABC")}"
+        second = "{pin}OPTION {fill_in(frame.upper_ascii(), second_style, order)}."
+        versions = versions_with([first, "{pin}OPTION Dog", second])
+        expect versions.all(printed => Set.of(printed.map(as_read)).size == printed.size)
+        if first_style.has('@') and second_style.has('@') { expect versions.size == 8 }
+      }
+    }
+  }
+}
+
+// Writes each of the letters in this style, in place of its number.
+fn fill_in(frame: Str, style: Str, letters: Str) -> Text {
+  var text = Text(frame)
+  for at in 0..letters.size {
+    text = text.replace("{at + 1}", style.replace("%", letters[at..at + 1]))
+  }
+
+  text
+}

@@ -220,6 +220,8 @@ fn read_wordings(options: [OptionLine], take labels: Set<Text>) -> List<Wording>
       and every at, wording in result { is_wording_from(wording, options[at].option) }
   }
 
+  claim if succeeds { exam.keeps_orders(result) }
+
   for OptionLine { option, .. } in options {
     if option.is_literal or not references.looks_like_reference(option.text) {
       labels.extend(references.labels_in(option.text))
@@ -290,10 +292,11 @@ spec fn are_questions_from(questions: [Question], lines: [Line]) -> Bool {
 
 // The lines are exactly this question: its points, its text and any LAST, and then each of its
 // options in order. Its answer is the one option marked ANSWER, and it pins the options marked LAST
-// and no others.
+// and no others. Sorting letters can't make two of its options alike.
 spec fn is_question_from(question: Question, lines: [Line]) -> Bool {
   lines.size == question_size(question)
     and question.text.size > 0
+    and exam.keeps_orders(question.options)
     and lines[0].content == :question(question.points, question.text[0], question.is_last)
     and (every at in 1..question.text.size { lines[at].content == :more(question.text[at]) })
     and every letter, wording in question.options {
