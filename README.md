@@ -56,6 +56,8 @@ Each of these would spoil a paper, so it's refused at its line, unless it's `LIT
   - It misses a mark that touches a plain letter or any digit, as in `@Aand`, `2@Aと` and `@A２`, and a full-width `＠` or `Ａ`. Those are printed as written, perhaps with no warning.
 - **"The answer is A and B is wrong"** gets `unclear_reference`, as does any option whose letters would be sorted, if it has "is" or "are" both before its first letter and after its last. Put `@` before each letter, which keeps them in your order.
   - It misses two statements that lack one of those verbs, as in "The answer is A and B wrong". Their letters are sorted, with only a `rewritten` line.
+- **"A and B" beside "B and A"** gets `unclear_reference`, as does any option whose letters would be sorted, if another option of that question has the same words, whatever their case, spacing or punctuation, and names the same options in another order. The other one may have `@` marks. You're told the first such line. Put `@` before the letters of both.
+  - It misses an order that matters when no such option is there, or when the words differ, as in "A and B" beside "Both B and A" or "B & A". Their letters are sorted, with only a `rewritten` line.
 
 ## What comes back
 | Reply | When |
@@ -159,6 +161,7 @@ These hold for any exam and any seed. They don't promise that an option still me
 - Each question is under the passage that you wrote it under, or under none if none was open.
 - Its `LAST` questions can end it, in your order, without splitting a passage.
 - The answer is the option that you marked `ANSWER`, and the pinned options are those marked `LAST`.
+- If two of a question's options have exactly the same words and name the same options in different orders, neither is taken for a list to be sorted. Two that differ in case, spacing or punctuation are only tested.
 - An option keeps its words, apart from the `@` marks on its references. Each reference names the letter that you wrote there, and a `LITERAL` option has none.
 - If a letter with no `@` right before it is taken for a reference, the reply that accepts the section has a `rewritten` line with that option's line number and text.
 
@@ -169,6 +172,7 @@ These hold for any exam and any seed. They don't promise that an option still me
 - Each of a question's options is there exactly once, and a pinned one hasn't moved.
 - The key points to the option that was marked correct.
 - The new letters for a reference lead to the options that its old letters did. They keep their order, unless the server takes the option for a plain list such as "A, B and C", whose letters it sorts.
+- Two options with exactly the same words, which name the same options in different orders, are never printed alike.
 - Spreading the answers always finds a letter for each one, without moving a pinned option.
 
 **Printing it** (src/printing.stet)

@@ -192,7 +192,16 @@ fn QuestionPlan.choices(self) -> List<Choice> {
       continue
     }
 
-    named = [nameable[first % nameable.size], nameable[second % nameable.size]]
+    var named = [nameable[first % nameable.size], nameable[second % nameable.size]]
+
+    // "Both A and B" is refused beside "both B and A", so the earlier one decides their order.
+    // meanings.tests tries those that are refused.
+    swapped = [named[1], named[0]]
+    if phrase is :both
+        and choices.any(choice => choice.written == fill_in(phrase.written, swapped)) {
+      named = swapped
+    }
+
     choices.push(Choice {
       written: fill_in(phrase.written, named),
       printed: fill_in(phrase.printed, named),

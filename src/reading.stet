@@ -246,6 +246,10 @@ fn read_wordings(options: [OptionLine], take labels: Set<Text>) -> List<Wording>
     }
   }
 
+  if references.find_ordered_list(wordings) is some(index) {
+    fail Mistake { line: options[index].number, problem: :unclear_reference }
+  }
+
   wordings
 }
 

@@ -128,6 +128,31 @@ test "a plain reference is doubtful if the question uses its letters for somethi
   expect marked.questions()[0].options.map(option => option.letters.size) == [0, 0, 2, 0]
 }
 
+const four_options = "QUESTION 1 q\nANSWER w\nOPTION x\nOPTION y\nOPTION z\n"
+
+test "the first list that another option has in another order is refused" {
+  (options, line) = each(
+    ("A or B\nC and D\nD and C\nB or A", 6),
+    ("A and B\nA and B\n@B and @A", 6),
+    ("@B and @A\nA and C\nA and B", 8),
+    ("(C, B) or A\nA, B or C", 7),
+    ("A and B\n“@B” and\u{200b} “@A”!", 6),
+  )
+  text = "{four_options}OPTION {options.replace("\n", "\nOPTION ")}"
+  expect section_of(text.lines()) fails Mistake { line, problem: :unclear_reference }
+}
+
+test "a list may stand beside one with the same order, other words or other letters" {
+  other =
+    each("A and B", "@A and @B", "Both B and A", "B & A", "C and A", "@B and @A²", "and @B @A")
+  expect section_of("{four_options}OPTION A and B\nOPTION {other}".lines()).question_count() == 1
+}
+
+test "a list may have another order in another question" {
+  text = "{four_options}OPTION A and B\n{four_options}OPTION B and A"
+  expect section_of(text.lines()).question_count() == 2
+}
+
 test "none of the above has to be pinned" {
   start = "QUESTION 1 q\nANSWER x\n"
   expect section_of("{start}OPTION None of the Above".lines()) fails Mistake {

@@ -130,6 +130,56 @@ pub fn labels_in(text: Str) -> List<Text> {
 // True of a text such as "both A and C", whatever its question is.
 pub fn looks_like_reference(text: Str) -> Bool { is_plain_reference(tokenize(text)) }
 
+// Finds the first of a question's options whose letters would be sorted, although their order is
+// all that tells it from another, as with "A and B" and "(b) and (a)".
+pub fn find_ordered_list(options: [Wording]) -> Size? {
+  claim if result is some(at) { at < options.size } else { exam.keeps_orders(options) }
+
+  if not options.any(option => option.is_list) { return none }
+
+  words = options.map(option => bare_words(option.texts))
+  named = options.map(option => option.letters.sorted())
+  for at, option in options {
+    invariant every first in options[..at] {
+      every second in options { not (exam.differ_in_order(first, second) and first.is_list) }
+    }
+
+    if not option.is_list { continue }
+    for other_at, other in options {
+      invariant every second in options[..other_at] { not exam.differ_in_order(option, second) }
+
+      prove if option.texts == other.texts { words[other_at] == words[at] }
+      prove if is_permutation(option.letters, other.letters) { named[other_at] == named[at] }
+      if words[other_at] == words[at]
+          and named[other_at] == named[at]
+          and other.letters != option.letters {
+        return at
+      }
+    }
+  }
+
+  none
+}
+
+// Leaves out case, spacing and punctuation. An @ follows each of the texts, to keep the letters'
+// places among the words.
+fn bare_words(texts: [Text]) -> Text {
+  var words = ""
+  for text in texts {
+    for c in text.chars {
+      if not (c.is_space()
+          or unicode.is_punctuation_or_symbol(c)
+          or unicode.is_default_ignorable(c)) {
+        words.push_char(c.lower_ascii())
+      }
+    }
+
+    words.push('@')
+  }
+
+  words
+}
+
 // Cuts the text at each of these tokens that's a letter.
 fn cut_at(text: Str, cuts: [Token]) -> Wording {
   proved require every token in cuts { token.is_in(text) }
