@@ -798,3 +798,34 @@ test "letters aren't sorted if only their order tells two options apart" with sc
     expect literal.answers == List.filled(4, Text("A and B"))
   })
 }
+
+test "a range is refused, with a word, a dash, a tilde or dots" with scenarios {
+  with_server(() => {
+    for sign in [
+      " up through ",
+      " till ",
+      " until ",
+      " ~ ",
+      "\u{2010}",
+      "\u{2011}",
+      "\u{2212}",
+      "\u{301c}",
+      "\u{ff5e}",
+    ] {
+      _ = expect_refused_unless_literal("@A{sign}@C", "letter_range")
+    }
+
+    for option in ["All of A...C", "Options A..C", "A . . . C are all correct"] {
+      _ = expect_refused_unless_literal(option, "unclear_reference")
+    }
+
+    for (written, printed) in [
+      ("@A + @C", "D + B"),
+      ("@A minus @C", "D minus B"),
+      ("@A. @C", "D. B"),
+      ("Both A and C.", "Both B and D."),
+    ] {
+      expect papers_for(mammals_and("ANSWER {written}")).answers[0] == printed
+    }
+  })
+}
