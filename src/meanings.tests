@@ -1,5 +1,6 @@
 // Puts wordings together whose meaning is known, and reads the papers as a student would. Each
 // has to mean on every version what it did where she wrote it, unless it's refused.
+import unicode
 import ./exam
 import ./samples { papers_of, section_of }
 
@@ -137,4 +138,43 @@ fn fill_in(frame: Str, style: Str, letters: Str) -> Text {
   }
 
   text
+}
+
+// Words, tildes, minus signs and hyphens, and every character that Unicode calls a dash.
+fn range_signs() -> List<Text> {
+  var signs: List<Text> = ["through", "up through", "Till", "UNTIL", "to", "---", "——", "~~"]
+  signs.extend("~˜˷∼∽～➖˗⁒⁃ーｰ\u{ad}".char_list().map(sign => "{sign}"))
+  dashes = unicode.property_ranges("Dash") else panic("no dashes")
+  for ends in dashes.chunks(2) {
+    for code in ends[0]..=ends[1] {
+      signs.push("{Char.of(u32(code)) else panic("not a character")}")
+    }
+  }
+
+  signs
+}
+
+// Whether the option that begins with "From" runs over the three animals and nothing else.
+fn spans_the_animals(printed: [Text]) -> Bool {
+  range = printed.first_where(option => option.starts_with("From")) else panic("no range")
+  words = unicode.split_where(range, c => c is not 'A'..='Z' | 'a'..='z')
+  [first, last] = words.filter(word => word.size == 1).filter_map(word => "ABCD".find_bytes(word))
+    else return false
+  first < last and printed[first..last + 1].sorted() == animals.sorted()
+}
+
+test "a marked range covers the same options on every version" {
+  frame = each("From @A % @C", "From (@a) % (@c)", "From option @A % option @C", "From @A % C")
+  for sign in range_signs() {
+    expect versions_with(["OPTION {frame.replace("%", sign)}"]).all(spans_the_animals)
+  }
+}
+
+test "the ends of an unmarked range are never moved" {
+  frame = each("All of A%C", "(a)%(c) are correct", "Options A%C", "Not B, but A%C only")
+  for sign in range_signs() + ["..", "...", ". .", ". . . .", "…"] {
+    for option in [frame.replace("%", sign), frame.replace("%", " {sign} ")] {
+      expect versions_with(["OPTION {option}"]).all(printed => printed.has(option))
+    }
+  }
 }
