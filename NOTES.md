@@ -27,6 +27,7 @@
 - Asking for more versions leaves the first ones as they were. Changing one section doesn't reorder another's questions, though it may reorder their options.
 - A plain reference such as "A and C" is doubtful if the passage, the question or its other options use every one of its letters for something else, in the same case.
 - A rewritten letter is a capital. A plain list of letters is put back in alphabetical order, but letters marked with `@` keep theirs, as do those of "(A, B) or C", "A or (B is false)" and "A, and B is false".
+- In a marked range, a run of dashes or tildes counts as one, and a soft hyphen and the Japanese "ー" count as dashes. Parentheses don't hide the dots of "All of (a)...(c)".
 - When "A and B" is compared with another option, a symbol such as "&" counts as punctuation, and a letter that's repeated has to be repeated in both. A question's other mistakes are reported before such a pair.
 - Once an option has a letter marked with `@`, its unmarked letters are left alone, unless it seems to lack a mark, as "both @A and C" does. That's refused, and "vitamin A and @C" isn't. An `@` that's joined to a plain letter or a digit before it, as in `a@b.com`, isn't a mark. One that touches another script or an accent is refused before a range or a missing mark is looked for.
 - For a `CHECK` line, any white space after an "A" is a space, and a raised or lowered digit isn't a digit, so "B₁₂" gets a line. An accent that's sent as a character of its own is part of its letter, so "ça" gets none.

@@ -58,6 +58,8 @@ Each of these would spoil a paper, so it's refused at its line, unless it's `LIT
   - It misses two statements that lack one of those verbs, as in "The answer is A and B wrong". Their letters are sorted, with only a `rewritten` line.
 - **"A and B" beside "B and A"** gets `unclear_reference`, as does any option whose letters would be sorted, if another option of that question has the same words, whatever their case, spacing or punctuation, and names the same options in another order. The other one may have `@` marks. You're told the first such line. Put `@` before the letters of both.
   - It misses an order that matters when no such option is there, or when the words differ, as in "A and B" beside "Both B and A" or "B & A". Their letters are sorted, with only a `rewritten` line.
+- **`@A up through @C`** gets `letter_range`, as `@A-@C` does. So do till, until, a minus sign and any kind of hyphen, dash or tilde. With no marks, an option that would be rewritten gets `unclear_reference` if it has just two or more dots, spaced or not, between two letters, as in "All of A...C". Name each option instead.
+  - It misses other ranges, such as `@A up until @C`, `between @A and @C`, `@A から @C` and "Option A ... option C", whose ends are rewritten. "A till C" and "All of A…C", with no marks, are printed as written, with a `kept` line.
 
 ## What comes back
 | Reply | When |

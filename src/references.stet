@@ -60,7 +60,8 @@ pub fn read(text: Str, option_count: Size, labels: Set<Text> = Set()) -> Wording
   // Letters such as those of "X or Y" and "I only" aren't any option's.
   if tokens.any(token => token.names_one_of(option_count)) and is_plain_reference(tokens) {
     if tokens.all(token => not token.is_letter() or labels.has(token.text))
-        or may_have_an_article(tokens) {
+        or may_have_an_article(tokens)
+        or has_dotted_range(tokens) {
       fail Problem.unclear_reference
     }
 
@@ -306,10 +307,26 @@ fn may_hold_reference(text: Str, tokens: [Token], option_count: Size) -> Bool {
   false
 }
 
-// What may stand between the ends of a range, once spaces and nouns are left out.
+// What may stand between the ends of a range, besides dashes, once spaces and nouns are left out.
 const range_signs: List<Text> = [
-  "through", "thru", "to", "throughto", "upto", "-", "--", "–", "—", "…", "..", "...",
+  "through", "thru", "to", "throughto", "upto", "upthrough", "till", "until", "…", "..", "...",
 ]
+
+// Any kind of hyphen, dash, minus sign or tilde.
+fn is_dash(c: Char) -> Bool {
+  match c {
+    '~' | '˜' | '˷' | '⁓' | '∼' | '∽' | '～' => true
+    '−' | '˗' | '⁻' | '₋' | '⁒' | '➖' | '⁃' => true
+    'ー' | 'ｰ' => true  // A Japanese keyboard's hyphen key types these.
+    else => unicode.category(c) is :dash_punctuation
+  }
+}
+
+// `gap` has what skimming left of `written`. That's nothing of a soft hyphen, which is invisible.
+fn is_range_sign(gap: Str, written: Str) -> Bool {
+  if gap.is_empty() { return written.contains("\u{ad}") }
+  range_signs.has(gap) or gap.chars.all(is_dash)
+}
 
 // True of "@A through @C". A shuffle scatters the options in between, so no letters could mend it.
 fn has_marked_range(text: Str, tokens: [Token]) -> Bool {
@@ -317,7 +334,7 @@ fn has_marked_range(text: Str, tokens: [Token]) -> Bool {
   for word in skimmed(tokens) {
     if word.is_letter() {
       if previous is some(first)
-          and range_signs.has(gap)
+          and is_range_sign(gap, text[first.at..word.at])
           and (first.is_marked_in(text) or word.is_marked_in(text))
           and first.is_label_in(text)
           and word.is_label_in(text) {
@@ -329,6 +346,16 @@ fn has_marked_range(text: Str, tokens: [Token]) -> Bool {
     } else if word.role is not :noun {
       gap.add(word.text.lower_ascii())
     }
+  }
+
+  false
+}
+
+// True of "all of A...C", whose dots a plain reference would take for full stops.
+fn has_dotted_range(tokens: [Token]) -> Bool {
+  gaps = tokens.split_where(token => token.is_letter())
+  for at in 1..gaps.size - 1 {
+    if gaps[at].size >= 2 and gaps[at].all(token => token.text == ".") { return true }
   }
 
   false

@@ -268,6 +268,29 @@ test "marked letters may be joined in other ways" {
   expect named_by(text) == [0, 2]
 }
 
+fn is_refused_as_range(text: Str) -> Bool {
+  _ = read(text, 5) catch problem { return problem is :letter_range }
+  false
+}
+
+test "the other signs make a range just where a hyphen does" {
+  sign = each(" till ", " Until ", " up  through ", "~", " − ", "\u{2011}", "\u{ad}", "——", "〜")
+  for frame in ["@A%@C", "@A%C", "(a)%(@c)", "'@A'%'@C' too", "@A%option @C", "@B, A%@Z"] {
+    expect is_refused_as_range(frame.replace("%", "-"))
+    expect is_refused_as_range(frame.replace("%", sign))
+  }
+
+  for frame in ["A%C", "@A%c", "@A%not @C", "@A%> @C", "%@A @C%", "@B, unlike A%C"] {
+    expect not is_refused_as_range(frame.replace("%", "-"))
+    expect not is_refused_as_range(frame.replace("%", sign))
+  }
+}
+
+test "dots that aren't all that's between two letters leave a plain reference as it is" {
+  text = each("Both A and C...", "...A and C", "A... and C", "A. C. Both are true", "A.; C only")
+  expect named_by(text) == [0, 2]
+}
+
 test "no list has parentheses around a part of it that's more than one letter" {
   words = each("only A or B is false", "either A, B or C only", "A and B only").words().list()
   for start in 0..words.size {
