@@ -48,7 +48,7 @@ A line may have 16 KiB, and an exam 500 sections and 256 KiB. The lines for [mar
 - Letters in a question or a passage are never rewritten.
 
 ### More wordings that are refused
-Each of these would spoil a paper, so it's refused at its line, unless it's `LITERAL`. If an earlier release accepted it, marking it `LITERAL` gives you your old keys back. Each rule is a simple one, so read your papers for what it misses.
+Each of these would spoil a paper, so it's refused at its line, unless it's `LITERAL`. If an earlier release accepted it, marking it `LITERAL` gives you your old keys back. Its letters then count as being used for something else, so a plain reference beside it may need `@` too, which changes no key. Each rule is a simple one, so read your papers for what it misses.
 
 - **"None of the animals listed above"** gets `unpinned_above`, as does any option that isn't `LAST`, whose first word is all, none, both, neither, either or any, and which has above, below, earlier, previous or preceding as a later word, capital or small. That takes in "All above 50 kg", which you can mark `LITERAL`.
   - It misses other words, as in "Each animal listed above", "Two of the earlier ones" and "All of these", which are shuffled with no warning.

@@ -829,3 +829,40 @@ test "a range is refused, with a word, a dash, a tilde or dots" with scenarios {
     }
   })
 }
+
+test "marking any of an exam's options LITERAL leaves its keys as they were" (
+  plan: ExamPlan,
+  picks: u64,
+) with scenarios {
+  text = audit.write(plan).text
+  var literal = ""
+  for at, line in text.lines() {
+    is_option = ["OPTION ", "ANSWER "].any(word => line.trim_prefix("LAST ").starts_with(word))
+
+    // A LITERAL option's letters can make a plain reference doubtful, so those are all marked too.
+    is_plain = line.contains(" both ") or line.contains(" but not ")
+    is_picked = (picks >> (at % 64)) & 1 == 1
+    if is_option and (is_plain or is_picked) {
+      literal.add(if line.starts_with("LAST ") { "LAST LITERAL " } else { "LITERAL " })
+      literal.add("{line.trim_prefix("LAST ")}\n")
+    } else {
+      literal.add("{line}\n")
+    }
+  }
+
+  with_server(() => {
+    keys = keys_of(send_last("a", text))
+    expect not keys.is_empty() and keys_of(send_last("b", literal)) == keys
+  })
+}
+
+test "a reference that LITERAL makes doubtful gets her the same keys once it's marked"
+    with scenarios {
+  start = "OPTION Whale\nOPTION Shark\nOPTION A only\nLITERAL ANSWER Both A and B above"
+  with_server(() => {
+    _ = expect_refused(exam_with(start), "unclear_reference", 6)
+    for mended in ["OPTION @A only", "LITERAL OPTION A only"] {
+      expect papers_for(exam_with(start.replace("OPTION A only", mended))).keys == "ACDB"
+    }
+  })
+}
