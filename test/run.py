@@ -110,6 +110,12 @@ def check_largest_shapes():
     check_largest(SHORT_QUESTION + "OPTION A&B\n" * 24)
     check_largest(SHORT_QUESTION + "OPTION " + "A,B," * 2048 + "A or B\n")
     check_largest(SHORT_QUESTION + "OPTION " + "A,B," * 242 + "A or B\n")
+    check_largest(SHORT_QUESTION + "OPTION " + "@A,@B," * 2728 + "@A or @B\n")
+
+    # These lists name the same options in two orders, and only their last words tell them apart.
+    ends = ["A or B", "B or A"] * 12
+    lists = [f"OPTION {'A,B,' * 2600}{end}{' only' * at}\n" for at, end in enumerate(ends)]
+    check_largest(SHORT_QUESTION + "".join(lists))
     check_largest("LAST " + SHORT_QUESTION)
     check_largest("LAST " + SHORT_QUESTION + "OPTION " + "A,B," * 242 + "A or B\n")
     check_largest("LAST " + SHORT_QUESTION, start="PASSAGE p\n" + "MORE\n" * 50_000)
