@@ -1,7 +1,7 @@
 # Notes
 
 ## Open question
-- What should a passage do if only some of its questions are `LAST`, and she wrote another `LAST QUESTION` earlier in the section? Its unmarked questions would have to come before that one, and its marked ones after it, so no paper can keep both rule 4 and rule 11. For now the section is refused, with `split_passage` and the `PASSAGE` line's number. Accepting it would mean giving up part of rule 11, and rule 7 would then fix that choice for good.
+- Should two options be refused if one has an unmarked capital where the other has a mark, as in "@A beats @B beats C" and "C beats @B beats @A"? They're printed alike on a version where A moves to C, against rule 12. None of her rules refuses them, and she asked that any other exam keep its papers, so for now they're accepted, and that C gets a `kept` line.
 
 ## Rules that must always hold
 1. Every version has each of my questions exactly once, in the section where I put it.
@@ -20,6 +20,7 @@
 ## Other rules
 - Sections stay in the order that she sent them, and question numbers run on through the whole paper. The questions under one passage may change places with each other, unless they're `LAST`.
 - A `LAST QUESTION` under a passage takes the passage and its other questions along. Those are shuffled among themselves, after the rest of the section and right before the `LAST` questions.
+- A section is refused with `split_passage`, at its `PASSAGE` line, when no paper could keep both rule 4 and rule 11.
 - A question takes one `LAST` and no `LITERAL`, so `LAST LAST QUESTION` and `LAST LITERAL QUESTION` get `unknown_command`.
 - Where questions have the same number of movable options and no pinned answer, each of those letters is the answer equally often, to within one, in each section and on the whole paper. Otherwise a section's other questions make up the difference as far as they can.
 - An even spread matters more than one that can't be guessed. So a section of four questions with four options has one answer at each letter, and a student who knows three can tell the fourth.

@@ -57,7 +57,7 @@ Each of these would spoil a paper, so it's refused at its line, unless it's `LIT
 - **"The answer is A and B is wrong"** gets `unclear_reference`, as does any option whose letters would be sorted, if it has "is" or "are" both before its first letter and after its last. Put `@` before each letter, which keeps them in your order.
   - It misses two statements that lack one of those verbs, as in "The answer is A and B wrong". Their letters are sorted, with only a `rewritten` line.
 - **"A and B" beside "B and A"** gets `unclear_reference`, as does any option whose letters would be sorted, if another option of that question has the same words, whatever their case, spacing or punctuation, and names the same options in another order. The other one may have `@` marks. You're told the first such line. Put `@` before the letters of both.
-  - It misses an order that matters when no such option is there, or when the words differ, as in "A and B" beside "Both B and A" or "B & A". Their letters are sorted, with only a `rewritten` line.
+  - It misses an order that matters when no such option is there, or when the words differ, as in "A and B" beside "Both B and A" or "B & A". Their letters are sorted, with only a `rewritten` line. It also misses a pair that each lack a mark, as "@A beats @B beats C" and "C beats @B beats @A" do, which some versions print alike.
 - **`@A up through @C`** gets `letter_range`, as `@A-@C` does. So do till, until, a minus sign and any kind of hyphen, dash or tilde. With no marks, an option that would be rewritten gets `unclear_reference` if it has just two or more dots, spaced or not, between two letters, as in "All of A...C". Name each option instead.
   - It misses other ranges, such as `@A up until @C`, `between @A and @C`, `@A から @C` and "Option A ... option C", whose ends are rewritten. "A till C" and "All of A…C", with no marks, are printed as written, with a `kept` line.
 
@@ -163,7 +163,7 @@ These hold for any exam and any seed. They don't promise that an option still me
 - Each question is under the passage that you wrote it under, or under none if none was open.
 - Its `LAST` questions can end it, in your order, without splitting a passage.
 - The answer is the option that you marked `ANSWER`, and the pinned options are those marked `LAST`.
-- If two of a question's options have exactly the same words and name the same options in different orders, neither is taken for a list to be sorted. Two that differ in case, spacing or punctuation are only tested.
+- If two of a question's options have exactly the same words around their references, and name the same options in different orders, neither is taken for a list to be sorted. Two that differ in case, spacing or punctuation are only tested.
 - An option keeps its words, apart from the `@` marks on its references. Each reference names the letter that you wrote there, and a `LITERAL` option has none.
 - If a letter with no `@` right before it is taken for a reference, the reply that accepts the section has a `rewritten` line with that option's line number and text.
 
@@ -174,7 +174,7 @@ These hold for any exam and any seed. They don't promise that an option still me
 - Each of a question's options is there exactly once, and a pinned one hasn't moved.
 - The key points to the option that was marked correct.
 - The new letters for a reference lead to the options that its old letters did. They keep their order, unless the server takes the option for a plain list such as "A, B and C", whose letters it sorts.
-- Two options with exactly the same words, which name the same options in different orders, are never printed alike.
+- In a section that was accepted, two options that have exactly the same words around their references, and name the same options in different orders, are never printed alike.
 - Spreading the answers always finds a letter for each one, without moving a pinned option.
 
 **Printing it** (src/printing.stet)
@@ -205,9 +205,10 @@ What the proofs leave out is only tested, as are the limits and the replies to m
 - src/audit.tests checks rules 1 to 8 and 11 of NOTES.md on the server's replies to generated exams, from the text alone. They have 1 to 26 versions, `REDO`, `LITERAL`, `MORE` and `LAST QUESTION`, and options that name later options or ones that name others.
 - src/exam.tests tries every mix of passages and `LAST` in a section of up to four questions. Each has to get all of the orders that the rules allow and no others, and to be refused just when there's none.
 - src/by_hand.tests marks generated classes from the text of their printed papers, and the server's whole reply has to match. It also has students choose the same options on every version.
-- src/guesses.tests puts options together from awkward pieces, and works out the `CHECK` line that each should get from its characters and its papers.
+- src/guesses.tests puts options together from awkward pieces, and works out from its characters and its papers the `CHECK` line that each should get, and whether its `@` needs spaces.
+- src/meanings.tests puts together wordings whose meaning is known: options about those above, marks beside other scripts, two statements in one option, pairs that differ in order, and ranges. Each has to be refused, or mean the same on every version.
 - src/references.tests and src/places.tests try many spellings of a reference, and of "all of the above". Each has to be rewritten or refused.
-- src/main.tests fixes every version of four exams, letter for letter, so that a release that changed them would fail. They are the example, a long one, and test/golden/mixed.txt with and without `LAST` questions.
+- src/main.tests fixes every version of four exams, letter for letter, so that a release that changed them would fail. They are the example, a long one, and test/golden/mixed.txt with and without `LAST` questions. It also checks on generated exams that `LITERAL` changes no key.
 - test/run.py sends the largest exams and classes, and many at once, to the built server. One comes from a client that reads nothing until it has sent it all.
 
 ## The code

@@ -1,4 +1,5 @@
 # Reviews
+Bugs 1 to 6 below have been fixed, by [refusing those wordings](README.md#more-wordings-that-are-refused). The owner has decided that the `split_passage` refusal stays, and that the other points change nothing in the program.
 
 ## 2027-01-06, at 0966fd2
 
