@@ -60,6 +60,8 @@ pub proof fn Item.tells_orders_apart(self, first: Letter, second: Letter) {
 
   if not exam.differ_in_order(one, other) { return }
   prove exam.differ_in_order(other, one)
+
+  // Neither is sorted, so their new letters differ as their old ones did.
   prove not one.is_list and not other.is_list
   exam.woven_apart(one.texts, @letters_named_by(first), @letters_named_by(second))
 }
