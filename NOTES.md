@@ -1,8 +1,5 @@
 # Notes
 
-## Open question
-- Should two options be refused if one has an unmarked capital where the other has a mark, as in "@A beats @B beats C" and "C beats @B beats @A"? They're printed alike on a version where A moves to C, against rule 12. None of her rules refuses them, and she asked that any other exam keep its papers, so for now they're accepted, and that C gets a `kept` line.
-
 ## Rules that must always hold
 1. Every version has each of my questions exactly once, in the section where I put it.
 2. Every version is worth the same total points.
@@ -15,7 +12,7 @@
 9. Students who chose the same options get the same points, whichever versions they sat.
 10. With no `CREDIT` or `DROP`, a student earns a question's points just when their letter is the one on that version's printed key.
 11. A section that has `LAST` questions ends with them, in my order, on every version.
-12. Two options that name the same options in different orders are never printed alike.
+12. Two options that differ only in the order of the letters that the server takes for references are never printed alike. A letter that it keeps is just a word, so "@A beats @B beats C" beside "C beats @B beats @A" is accepted, with `kept` lines, although some versions print them alike.
 
 ## Other rules
 - Sections stay in the order that she sent them, and question numbers run on through the whole paper. The questions under one passage may change places with each other, unless they're `LAST`.
