@@ -866,3 +866,143 @@ test "a reference that LITERAL makes doubtful gets her the same keys once it's m
     }
   })
 }
+
+// Returns the CHECK lines that an exam gets.
+fn checks_for(text: Str) -> List<Text> {
+  reply = send_last("checked {text}", "{text}FINISH\n")
+  reply.lines().filter(line => line.starts_with("CHECK ")).map(line => Text(line))
+}
+
+test "an unmarked range is refused with the commonest signs, and kept with the others"
+    with scenarios {
+  with_server(() => {
+    _ = expect_refused(mammals_and("ANSWER A thru C"), "unclear_reference")
+    for option in ["A till C", "A up to C", "A~C", "A…C", "A\u{2212}C"] {
+      expect checks_for(mammals_and("ANSWER {option}")) == ["CHECK section 1 line 7 kept: {option}"]
+      expect_as_written(option)
+    }
+  })
+}
+
+test "a range that isn't noticed has its ends rewritten" with scenarios {
+  with_server(() => {
+    for (written, printed) in [
+      ("@A up until @C", "D up until B"),
+      ("between @A and @C", "between D and B"),
+    ] {
+      papers = papers_for(mammals_and("ANSWER {written}"))
+      expect papers.checks == 0 and papers.answers[0] == printed
+    }
+
+    dotted = mammals_and("ANSWER Option A ... option C")
+    expect checks_for(dotted) == ["CHECK section 1 line 7 rewritten: Option A ... option C"]
+    expect papers_for(dotted).answers[0] == "Option D ... option B"
+  })
+}
+
+test "a word for an option's place only counts in some phrases" with scenarios {
+  with_server(() => {
+    for option in [
+      "All of the aforementioned",
+      "None of the previous animals",
+      "Any earlier date",
+    ] {
+      _ = expect_refused(mammals_and("ANSWER {option}"), "unpinned_above")
+    }
+
+    for option in [
+      "All of the foregoing animals",
+      "None of the following animals",
+      "The earlier options",
+      "Each animal listed above",
+    ] {
+      papers = papers_for(mammals_and("ANSWER {option}"))
+      expect papers.checks == 0 and papers.keys == "ACDB"
+      expect papers.answers == List.filled(4, Text(option))
+    }
+  })
+}
+
+test "an @ that touches a plain letter or a digit isn't a mark, and nor is a full-width one"
+    with scenarios {
+  with_server(() => {
+    for option in ["2@Aと", "@A２", "@Aand"] {
+      expect checks_for(mammals_and("ANSWER {option}")).is_empty()
+      expect_as_written(option)
+    }
+
+    expect checks_for(mammals_and("ANSWER ＠A")) == ["CHECK section 1 line 7 kept: ＠A"]
+    expect_as_written("＠A")
+  })
+}
+
+test "of two mistakes in a question's options, the same one is always reported" with scenarios {
+  with_server(() => {
+    for (lines, code, line) in [
+      ("ANSWER All of @A-@C above", "unpinned_above", 7),
+      ("ANSWER @A-@C and B", "letter_range", 7),
+      ("ANSWER @A or @Z\nOPTION Vitamins A and C", "unclear_reference", 8),
+      ("ANSWER A and B\nOPTION B and A\nOPTION @A or @Z", "no_such_option", 9),
+    ] {
+      _ = expect_refused(mammals_and(lines), code, line)
+    }
+
+    expect expect_refused(mammals_and("ANSWER @Aと @B-@C"), "unclear_reference")
+      .contains("put spaces around")
+  })
+}
+
+// Some versions print these alike, which rule 12 of NOTES.md allows.
+test "two orders that each lack a mark are accepted, with kept lines" with scenarios {
+  text = mammals_and("ANSWER @A beats @B beats C\nOPTION C beats @B beats @A")
+  with_server(() => {
+    expect checks_for(text) == [
+      "CHECK section 1 line 7 kept: @A beats @B beats C",
+      "CHECK section 1 line 8 kept: C beats @B beats @A",
+    ]
+
+    expect papers_for(text).keys == "EADB"
+  })
+}
+
+test "true or false questions push the others' answers to C and D, unless they're set apart"
+    with scenarios {
+  true_or_false = (
+    "QUESTION 1 q\nLAST ANSWER True\nLAST OPTION False\n"
+      + "QUESTION 1 q\nLAST OPTION True\nLAST ANSWER False\n"
+  ).repeat(5)
+  others = "QUESTION 1 q\nANSWER w\nOPTION x\nOPTION y\nOPTION z\n".repeat(10)
+  start = "EXAM 26 1 T\nSECTION s\n{true_or_false}"
+  with_server(() => {
+    mixed = send_last("a", "{start}{others}END SECTION\nFINISH\n").split_text("VERSION ")[1..]
+    apart = send_last("b", "{start}END SECTION\nSECTION t\n{others}END SECTION\nFINISH\n")
+      .split_text("VERSION ")[1..]
+    expect mixed.size == 26 and apart.size == 26
+    origins = List.filled_by(10, at => "1.{at + 11}")
+    for printed in mixed {
+      letters = keys_of(printed).filter(key => origins.has(key.1)).map(key => key.0)
+      expect letters.sorted().join("") == "CCCCCDDDDD"
+    }
+
+    for printed in apart {
+      letters = keys_of(printed)[10..].map(key => key.0).join("")
+      expect ["A", "B", "C", "D"].all(letter => letters.count(letter) >= 2)
+    }
+  })
+}
+
+test "a refused section that's sent again by SECTION is a second section" with scenarios {
+  section = "SECTION s\nQUESTION 1 q\nOPTION x\nOPTION y\nEND SECTION\n"
+  mended = section.replace("OPTION y", "ANSWER y")
+  with_server(() => {
+    expect send("a", "EXAM 4 1 T\n{section}{mended}FINISH\n")
+        .lines()
+        .map(line => Text(line.cut(':').0))
+      == [
+        "OK exam versions 4",
+        "REFUSED section 1 no_answer line 3",
+        "OK section 2 questions 1 points 1",
+        "MISSING section 1",
+      ]
+  })
+}
