@@ -1,9 +1,9 @@
 // Builds a section from its lines, or finds a mistake in them.
 import ./exam { Group, Guess, Letter, Question, Section, Wording }
 import ./mistake { Mistake, Problem }
-import ./places
+import ./wording/places
 import ./protocol { Content, WrittenOption }
-import ./references
+import ./wording/references
 
 pub data Line { number: Int, content: Content }
 

@@ -2,43 +2,9 @@
 // spoil the key, so a doubtful option is refused until the teacher marks it, and any other guess is
 // noted for her to check.
 import unicode
-import ./exam { Guess, Letter, Wording }
-import ./mistake { Problem }
-
-// A word, or one character of punctuation. `at` is its offset in bytes.
-data Token { at: Size, text: Str, role: Role }
-
-type Role =
-  | letter(Letter)
-  | joiner
-  | comma
-  | qualifier
-  | noun
-  | verdict
-  | filler
-  | loose_joiner
-  | link
-  | wrapper
-  | other
-
-// A plain reference has only letters and the words down to the fillers. The rest may make a range,
-// a formula or a quotation, which new letters wouldn't fit.
-table role_of_word(word: Str) -> Role {
-  "and" or "or" or "nor" or "&"       => :joiner
-  ","                                 => :comma
-  "both" or "either" or "neither" or "all" or "none" => :qualifier
-  "only" or "not" or "but" or "except" or "same" => :qualifier
-  "option" or "answer" or "choice"    => :noun
-  "options" or "answers" or "choices" => :noun
-  "true" or "correct" or "right"      => :verdict
-  "false" or "incorrect" or "wrong"   => :verdict
-  "is" or "are" or "as" or "of" or "the" or "above" or "." or ";" => :filler
-  "also" or "along" or "together" or "through" or "thru" => :loose_joiner
-  "to" or "with" or "plus" or "-" or "–" or "—" or "+" or "/" => :link
-  "\"" or "'" or "“" or "”" or "‘" or "’" or "«" or "»" => :wrapper
-  "[" or "]" or "*" or "@"            => :wrapper
-  else                                => :other
-}
+import ../exam { Guess, Letter, Wording }
+import ../mistake { Problem }
+import ./tokens { Token, is_accent, is_byte_for, is_in_word, skimmed, tokenize }
 
 // If any letters are marked, as in "@A, but only in winter", they're the references. Otherwise
 // an option has references only if it says nothing else, as in "both A and C". `labels` has the
@@ -50,7 +16,7 @@ pub fn read(text: Str, option_count: Size, labels: Set<Text> = Set()) -> Wording
   if has_crowded_mark(text, option_count) { fail Problem.crowded_mark }
 
   tokens = tokenize(text)
-  marked = tokens.filter(token => token.is_marked_in(text))
+  marked = tokens.filter(token => is_marked(token, text))
   if not marked.is_empty() {
     if has_marked_range(text, tokens) { fail Problem.letter_range }
     if is_half_marked(text, tokens, option_count) { fail Problem.half_marked }
@@ -101,7 +67,7 @@ fn is_option_letter(c: Char?, option_count: Size) -> Bool {
 fn guess_at_rest(text: Str, tokens: [Token], option_count: Size) -> Guess? {
   has_lone_letter = tokens.any(token => {
     token.names_one_of(option_count)
-      and not token.is_marked_in(text)
+      and not is_marked(token, text)
       and not adjoins_accent(text, token.at, token.at + 1)
       and not (token.is_word("a") and text[token.at + 1..].chars.first()?.is_space() == true)
   })
@@ -117,14 +83,10 @@ fn adjoins_accent(text: Str, start: Int, end: Int) -> Bool {
     or (text[end..].chars.first() is some(next) and is_accent(next))
 }
 
-fn is_accent(c: Char) -> Bool {
-  unicode.category(c) is :nonspacing_mark | :spacing_mark and not unicode.is_default_ignorable(c)
-}
-
 // Returns the letters that stand alone in a text, as in "points A and B".
 pub fn labels_in(text: Str) -> List<Text> {
   tokenize(text)
-    .filter(token => token.is_letter() and not token.is_marked_in(text))
+    .filter(token => token.is_letter() and not is_marked(token, text))
     .map(token => Text(token.text))
 }
 
@@ -294,7 +256,7 @@ fn may_hold_reference(text: Str, tokens: [Token], option_count: Size) -> Bool {
 
     // These are for "A, but only in winter", and for "faster than option B".
     if at == 0
-        and word.is_label_in(text)
+        and is_in_option_style(word, text)
         and words.get(1)?.role is some(:comma | :joiner | :qualifier) {
       return true
     }
@@ -335,9 +297,9 @@ fn has_marked_range(text: Str, tokens: [Token]) -> Bool {
     if word.is_letter() {
       if previous is some(first)
           and is_range_sign(gap, text[first.at..word.at])
-          and (first.is_marked_in(text) or word.is_marked_in(text))
-          and first.is_label_in(text)
-          and word.is_label_in(text) {
+          and (is_marked(first, text) or is_marked(word, text))
+          and is_in_option_style(first, text)
+          and is_in_option_style(word, text) {
         return true
       }
 
@@ -369,8 +331,8 @@ fn is_half_marked(text: Str, tokens: [Token], option_count: Size) -> Bool {
   for at, word in words {
     if not word.names_one_of(option_count) { continue }
 
-    is_marked = word.is_marked_in(text)
-    if not is_marked {
+    has_mark = is_marked(word, text)
+    if not has_mark {
       if says_nothing_else and not begins_with_article(words[at..]) { return true }
       if at > 0 and words[at - 1].role is :other and words[at - 1].text.chars.all(is_in_word) {
         continue
@@ -378,29 +340,10 @@ fn is_half_marked(text: Str, tokens: [Token], option_count: Size) -> Bool {
     }
 
     pair = pair_at(words, at, option_count) else continue
-    if pair.is_doubtful(text) and pair.rest[0].is_marked_in(text) != is_marked { return true }
+    if pair.is_doubtful(text) and is_marked(pair.rest[0], text) != has_mark { return true }
   }
 
   false
-}
-
-// Leaves out quotation marks and the like, and makes one word of "as well as".
-fn skimmed(tokens: [Token]) -> List<Token> {
-  var words = List<Token>()
-  for token in tokens {
-    if token.role is :wrapper { continue }
-    if token.is_word("as")
-        and words is [.., first, second]
-        and first.is_word("as")
-        and second.is_word("well") {
-      words.truncate(words.size - 2)
-      words.push(Token { ..token, role: :loose_joiner })
-    } else {
-      words.push(token)
-    }
-  }
-
-  words
 }
 
 // Two options' letters with only joining words or signs between them. `rest` begins at the second.
@@ -417,7 +360,7 @@ fn pair_at(words: [Token], at: Size, option_count: Size) -> Pair? {
 // True of "vitamins A and C" and "(a) + (c)". Other small letters need a word between them, since
 // "f(a, b)" and "a + b" are algebra.
 fn Pair.is_doubtful(self, text: Str) -> Bool {
-  if @first.is_label_in(text) and @rest[0].is_label_in(text) { return true }
+  if is_in_option_style(@first, text) and is_in_option_style(@rest[0], text) { return true }
   if @first.is_capital() and begins_a_phrase(text, @rest) { return false }
 
   @gap.any(word => word.is_joining_word())
@@ -427,67 +370,20 @@ fn Pair.is_doubtful(self, text: Str) -> Bool {
 fn begins_a_phrase(text: Str, words: [Token]) -> Bool {
   [first, second, ..] = words else return false
   first.text == "a"
-    and not first.is_label_in(text)
+    and not is_in_option_style(first, text)
     and not second.is_joining_word()
     and second.role is not :comma | :filler
 }
 
-// Leaves out spaces and parentheses, so that "(a) and (c)" reads as "a and c".
-fn tokenize(text: Str) -> List<Token> {
-  claim every token in result { token.is_in(text) }
-
-  var found = List<Token>(), rest = text
-  while rest.chars.first() is some(first) {
-    invariant rest.size <= text.size and rest.bytes == text.bytes[text.size - rest.size..]
-
-    (word, _) = unicode.split_prefix_where(rest, is_in_word)
-    piece = rest[..max(word.size, first.utf8_size())]
-    if not first.is_space() and first is not '(' | ')' {
-      found.push(Token { at: text.size - rest.size, text: piece, role: role_of(piece) })
-    }
-
-    rest = rest[piece.size..]
-  }
-
-  found
-}
-
-fn is_in_word(c: Char) -> Bool { unicode.is_letter(c) or unicode.is_digit(c) }
-
-fn role_of(piece: Str) -> Role {
-  claim if result is :letter(letter) { piece.size == 1 and is_byte_for(letter, piece.bytes[0]) }
-
-  if piece.chars.all(unicode.is_default_ignorable) { return :wrapper }
-
-  lower = piece.lower_ascii()
-  if lower.bytes is [byte] and byte.is_letter() { :letter(byte - 'a') } else { role_of_word(lower) }
-}
-
-fn Token.is_letter(self) -> Bool { @role is :letter(_) }
-
-fn Token.is_capital(self) -> Bool { @text.bytes is ['A'..='Z'] }
-
 // True of "A", "(a)" and "@a", which are written as an option's letter usually is.
-fn Token.is_label_in(self, text: Str) -> Bool {
-  @is_capital() or text.get(@at + 1) == ')' or @is_marked_in(text)
+fn is_in_option_style(token: Token, text: Str) -> Bool {
+  token.is_capital() or text.get(token.at + 1) == ')' or is_marked(token, text)
 }
-
-fn Token.is_word(self, word: Str) -> Bool { @text.equals_no_case_ascii(word) }
-
-fn Token.is_verb(self) -> Bool { @is_word("is") or @is_word("are") }
-
-fn Token.is_joining_word(self) -> Bool { @role is :joiner | :loose_joiner | :qualifier }
-
-fn Token.is_sign(self) -> Bool { @role is :comma | :link or @text == ";" }
 
 // An @ that's joined to the word before it, as in "a@b.com", isn't a mark.
-fn Token.is_marked_in(self, text: Str) -> Bool {
-  before = text[..@at].strip_suffix("@") else return false
-  @is_letter() and unicode.split_suffix_where(before, is_in_word).1.is_empty()
-}
-
-fn Token.names_one_of(self, option_count: Size) -> Bool {
-  @role is :letter(letter) and letter < option_count
+fn is_marked(token: Token, text: Str) -> Bool {
+  before = text[..token.at].strip_suffix("@") else return false
+  token.is_letter() and unicode.split_suffix_where(before, is_in_word).1.is_empty()
 }
 
 // The wording is this text with some of its letters cut out, each with any @ before it, and it
@@ -517,14 +413,4 @@ spec fn are_cut_from(texts: [Text], letters: [Letter], text: [u8]) -> Bool {
 // Of a wording that's cut from this text: each cut took two bytes, so every letter had an @.
 pub spec fn is_cut_at_marks(wording: Wording, text: [u8]) -> Bool {
   text.size == wording.texts.sum(piece => piece.size) + 2 * wording.letters.size
-}
-
-spec fn Token.has_at_sign_in(self, text: [u8]) -> Bool { text.get(@at - 1) == '@' }
-
-spec fn Token.is_in(self, text: [u8]) -> Bool {
-  if @role is :letter(letter) { @at < text.size and is_byte_for(letter, text[@at]) } else { true }
-}
-
-spec fn is_byte_for(letter: Letter, byte: u8) -> Bool {
-  byte == 'A' + letter or byte == 'a' + letter
 }
