@@ -1,8 +1,9 @@
 // Builds a section from its lines, or finds a mistake in them.
 import ./exam { Group, Guess, Letter, Question, Section, Wording }
 import ./mistake { Mistake, Problem }
-import ./wording/places
 import ./protocol { Content, WrittenOption }
+import ./wording/places
+import ./wording/plain
 import ./wording/references
 
 pub data Line { number: Int, content: Content }
@@ -209,7 +210,7 @@ fn Reader.options(edit self) -> List<OptionLine> {
 
 fn labels_of(lines: [Text]) -> Set<Text> {
   var labels = Set<Text>()
-  for line in lines { labels.extend(references.labels_in(line)) }
+  for line in lines { labels.extend(plain.labels_in(line)) }
   labels
 }
 
@@ -223,9 +224,10 @@ fn read_wordings(options: [OptionLine], take labels: Set<Text>) -> List<Wording>
   claim if succeeds { exam.keeps_orders(result) }
 
   for OptionLine { option, .. } in options {
-    if option.is_literal or not references.looks_like_reference(option.text) {
-      labels.extend(references.labels_in(option.text))
-    }
+    text = option.text
+    labels.extend(
+      if option.is_literal { plain.labels_in(text) } else { plain.labels_in_option(text) }
+    )
   }
 
   wordings = options.map(written => {

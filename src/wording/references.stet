@@ -4,6 +4,9 @@
 import unicode
 import ../exam { Guess, Letter, Wording }
 import ../mistake { Problem }
+import ./at_signs { is_marked }
+import ./doubts { is_in_option_style }
+import ./plain
 import ./tokens { Token, is_accent, is_byte_for, is_in_word, skimmed, tokenize }
 
 // If any letters are marked, as in "@A, but only in winter", they're the references. Otherwise
@@ -13,21 +16,18 @@ pub fn read(text: Str, option_count: Size, labels: Set<Text> = Set()) -> Wording
   claim if succeeds { is_cut_from(result, text) }
   claim if succeeds { is_cut_at_marks(result, text) or result.guess == :rewritten }
 
-  if has_crowded_mark(text, option_count) { fail Problem.crowded_mark }
+  if at_signs.has_crowded_mark(text, option_count) { fail Problem.crowded_mark }
 
   tokens = tokenize(text)
   marked = tokens.filter(token => is_marked(token, text))
   if not marked.is_empty() {
     if has_marked_range(text, tokens) { fail Problem.letter_range }
-    if is_half_marked(text, tokens, option_count) { fail Problem.half_marked }
+    if doubts.is_half_marked(text, tokens, option_count) { fail Problem.half_marked }
     return Wording { ..cut_at(text, marked), guess: guess_at_rest(text, tokens, option_count) }
   }
 
-  // Letters such as those of "X or Y" and "I only" aren't any option's.
-  if tokens.any(token => token.names_one_of(option_count)) and is_plain_reference(tokens) {
-    if tokens.all(token => not token.is_letter() or labels.has(token.text))
-        or may_have_an_article(tokens)
-        or has_dotted_range(tokens) {
+  if plain.is_reference(tokens, option_count) {
+    if plain.is_doubtful(tokens, labels) or has_dotted_range(tokens) {
       fail Problem.unclear_reference
     }
 
@@ -38,29 +38,8 @@ pub fn read(text: Str, option_count: Size, labels: Set<Text> = Set()) -> Wording
     return Wording { ..wording, is_list: will_be_sorted, guess: :rewritten }
   }
 
-  if may_hold_reference(text, tokens, option_count) { fail Problem.unclear_reference }
+  if doubts.may_hold_reference(text, tokens, option_count) { fail Problem.unclear_reference }
   Wording { texts: [text], guess: guess_at_rest(text, tokens, option_count) }
-}
-
-// True of "@Aと@Cの両方" and "josé@b.com". Many languages put no space between words, so there's no
-// telling a mark from part of an address, unless it touches a plain letter or digit.
-fn has_crowded_mark(text: Str, option_count: Size) -> Bool {
-  chars = text.char_list()
-  for at, c in chars {
-    if c != '@' or not is_option_letter(chars.get(at + 1), option_count) { continue }
-
-    sides = [chars.get(at - 1), chars.get(at + 2)].filter_map(side => side)
-    if sides.any(side => unicode.is_letter(side) or is_accent(side))
-        and not sides.any(side => side is 'A'..='Z' | 'a'..='z' | '0'..='9') {
-      return true
-    }
-  }
-
-  false
-}
-
-fn is_option_letter(c: Char?, option_count: Size) -> Bool {
-  c?.lower_ascii() is some(small) and 0 <= Int(small) - 'a' < option_count
 }
 
 // Leaving the unmarked letters alone is a guess too, if one of them could name an option.
@@ -82,16 +61,6 @@ fn adjoins_accent(text: Str, start: Int, end: Int) -> Bool {
   not unicode.split_suffix_where(before, is_in_word).1.is_empty()
     or (text[end..].chars.first() is some(next) and is_accent(next))
 }
-
-// Returns the letters that stand alone in a text, as in "points A and B".
-pub fn labels_in(text: Str) -> List<Text> {
-  tokenize(text)
-    .filter(token => token.is_letter() and not is_marked(token, text))
-    .map(token => Text(token.text))
-}
-
-// True of a text such as "both A and C", whatever its question is.
-pub fn looks_like_reference(text: Str) -> Bool { is_plain_reference(tokenize(text)) }
 
 // Finds the first of a question's options whose letters would be sorted, although their order is
 // all that tells it from another, as with "A and B" and "(b) and (a)".
@@ -168,39 +137,6 @@ fn cut_at(text: Str, cuts: [Token]) -> Wording {
   Wording { texts, letters }
 }
 
-// Letters alone don't count, since "B" may be a blood group and "A, C, B" a route.
-fn is_plain_reference(tokens: [Token]) -> Bool {
-  tokens.all(token => token.role is not :loose_joiner | :link | :wrapper | :other)
-    and tokens.any(token => token.role is :joiner | :qualifier | :noun | :verdict)
-    and not (has_one_letter(tokens) and has_an_article(tokens))
-}
-
-fn has_one_letter(tokens: [Token]) -> Bool { tokens.count(token => token.is_letter()) == 1 }
-
-// "A right" may be a thing that a citizen has, or may say that option A is right.
-fn may_have_an_article(tokens: [Token]) -> Bool {
-  at = tokens.find_where(token => token.is_word("a")) else return false
-  has_an_article(tokens) or (has_one_letter(tokens) and tokens.get(at + 1)?.role is some(:verdict))
-}
-
-fn has_an_article(tokens: [Token]) -> Bool {
-  for at in 0..tokens.size {
-    if begins_with_article(tokens[at..]) { return true }
-  }
-
-  false
-}
-
-// True of "a choice" and "a true or false answer", but not of "A true and option B false".
-fn begins_with_article(tokens: [Token]) -> Bool {
-  [first, second, ..] = tokens else return false
-  if not first.is_word("a") or second.role is not :noun | :verdict { return false }
-
-  following = tokens[1..]
-  end = following.find_where(token => token.role is not :verdict | :joiner) else return false
-  following[end].role is :noun and following.get(end + 1)?.role is not some(:letter(_))
-}
-
 // True if the letters are one list, such as "A, B and D", which means the same in any order.
 fn is_list(tokens: [Token]) -> Bool {
   first = tokens.find_where(token => token.is_letter()) else return false
@@ -240,33 +176,6 @@ fn has_aside(text: Str, letter_count: Size) -> Bool {
     inside = tokenize(opened.cut(')').0)
     inside.size > 1 and 0 < inside.count(token => token.is_letter()) < letter_count
   })
-}
-
-// True if letters are used as a reference would use them, though among other words.
-fn may_hold_reference(text: Str, tokens: [Token], option_count: Size) -> Bool {
-  // Small letters count here, as in "a, c", unless they're a point such as "(a, c)".
-  is_bare_list = not text.has('(') and tokens.all(token => token.role is :letter(_) | :comma)
-
-  words = skimmed(tokens)
-  for at, word in words {
-    if not word.names_one_of(option_count) { continue }
-    if pair_at(words, at, option_count) is some(pair) and (is_bare_list or pair.is_doubtful(text)) {
-      return true
-    }
-
-    // These are for "A, but only in winter", and for "faster than option B".
-    if at == 0
-        and is_in_option_style(word, text)
-        and words.get(1)?.role is some(:comma | :joiner | :qualifier) {
-      return true
-    }
-
-    if at > 0 and words[at - 1].role is :noun and not begins_a_phrase(text, words[at..]) {
-      return true
-    }
-  }
-
-  false
 }
 
 // What may stand between the ends of a range, besides dashes, once spaces and nouns are left out.
@@ -321,69 +230,6 @@ fn has_dotted_range(tokens: [Token]) -> Bool {
   }
 
   false
-}
-
-// True if an option with marks seems to lack one, as "both @A and C" does. A letter with a word of
-// its own before it, as in "vitamin A and @C", needs none.
-fn is_half_marked(text: Str, tokens: [Token], option_count: Size) -> Bool {
-  words = skimmed(tokens)
-  says_nothing_else = words.all(word => word.role is not :other)
-  for at, word in words {
-    if not word.names_one_of(option_count) { continue }
-
-    has_mark = is_marked(word, text)
-    if not has_mark {
-      if says_nothing_else and not begins_with_article(words[at..]) { return true }
-      if at > 0 and words[at - 1].role is :other and words[at - 1].text.chars.all(is_in_word) {
-        continue
-      }
-    }
-
-    pair = pair_at(words, at, option_count) else continue
-    if pair.is_doubtful(text) and is_marked(pair.rest[0], text) != has_mark { return true }
-  }
-
-  false
-}
-
-// Two options' letters with only joining words or signs between them. `rest` begins at the second.
-data Pair { first: Token, gap: [Token], rest: [Token] } where not rest.is_empty()
-
-fn pair_at(words: [Token], at: Size, option_count: Size) -> Pair? {
-  following = words[at + 1..]
-  gap = try following.find_where(word => not word.is_joining_word() and not word.is_sign())
-  if gap == 0 or not following[gap].names_one_of(option_count) { return none }
-
-  Pair { first: words[at], gap: following[..gap], rest: following[gap..] }
-}
-
-// True of "vitamins A and C" and "(a) + (c)". Other small letters need a word between them, since
-// "f(a, b)" and "a + b" are algebra.
-fn Pair.is_doubtful(self, text: Str) -> Bool {
-  if is_in_option_style(@first, text) and is_in_option_style(@rest[0], text) { return true }
-  if @first.is_capital() and begins_a_phrase(text, @rest) { return false }
-
-  @gap.any(word => word.is_joining_word())
-}
-
-// True if the words begin with the small "a" of a phrase such as "a protein".
-fn begins_a_phrase(text: Str, words: [Token]) -> Bool {
-  [first, second, ..] = words else return false
-  first.text == "a"
-    and not is_in_option_style(first, text)
-    and not second.is_joining_word()
-    and second.role is not :comma | :filler
-}
-
-// True of "A", "(a)" and "@a", which are written as an option's letter usually is.
-fn is_in_option_style(token: Token, text: Str) -> Bool {
-  token.is_capital() or text.get(token.at + 1) == ')' or is_marked(token, text)
-}
-
-// An @ that's joined to the word before it, as in "a@b.com", isn't a mark.
-fn is_marked(token: Token, text: Str) -> Bool {
-  before = text[..token.at].strip_suffix("@") else return false
-  token.is_letter() and unicode.split_suffix_where(before, is_in_word).1.is_empty()
 }
 
 // The wording is this text with some of its letters cut out, each with any @ before it, and it
