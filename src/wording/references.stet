@@ -5,9 +5,10 @@ import unicode
 import ../exam { Guess, Letter, Wording }
 import ../mistake { Problem }
 import ./at_signs { is_marked }
-import ./doubts { is_in_option_style }
+import ./doubts
 import ./plain
-import ./tokens { Token, is_accent, is_byte_for, is_in_word, skimmed, tokenize }
+import ./ranges
+import ./tokens { Token, is_accent, is_byte_for, is_in_word, tokenize }
 
 // If any letters are marked, as in "@A, but only in winter", they're the references. Otherwise
 // an option has references only if it says nothing else, as in "both A and C". `labels` has the
@@ -21,13 +22,13 @@ pub fn read(text: Str, option_count: Size, labels: Set<Text> = Set()) -> Wording
   tokens = tokenize(text)
   marked = tokens.filter(token => is_marked(token, text))
   if not marked.is_empty() {
-    if has_marked_range(text, tokens) { fail Problem.letter_range }
+    if ranges.has_marked_range(text, tokens) { fail Problem.letter_range }
     if doubts.is_half_marked(text, tokens, option_count) { fail Problem.half_marked }
     return Wording { ..cut_at(text, marked), guess: guess_at_rest(text, tokens, option_count) }
   }
 
   if plain.is_reference(tokens, option_count) {
-    if plain.is_doubtful(tokens, labels) or has_dotted_range(tokens) {
+    if plain.is_doubtful(tokens, labels) or ranges.has_dotted_range(tokens) {
       fail Problem.unclear_reference
     }
 
@@ -176,60 +177,6 @@ fn has_aside(text: Str, letter_count: Size) -> Bool {
     inside = tokenize(opened.cut(')').0)
     inside.size > 1 and 0 < inside.count(token => token.is_letter()) < letter_count
   })
-}
-
-// What may stand between the ends of a range, besides dashes, once spaces and nouns are left out.
-const range_signs: List<Text> = [
-  "through", "thru", "to", "throughto", "upto", "upthrough", "till", "until", "…", "..", "...",
-]
-
-// Any kind of hyphen, dash, minus sign or tilde.
-fn is_dash(c: Char) -> Bool {
-  match c {
-    '~' | '˜' | '˷' | '⁓' | '∼' | '∽' | '～' => true
-    '−' | '˗' | '⁻' | '₋' | '⁒' | '➖' | '⁃' => true
-    'ー' | 'ｰ' => true  // A Japanese keyboard's hyphen key types these.
-    else => unicode.category(c) is :dash_punctuation
-  }
-}
-
-// `gap` has what skimming left of `written`. That's nothing of a soft hyphen, which is invisible.
-fn is_range_sign(gap: Str, written: Str) -> Bool {
-  if gap.is_empty() { return written.contains("\u{ad}") }
-  range_signs.has(gap) or gap.chars.all(is_dash)
-}
-
-// True of "@A through @C". A shuffle scatters the options in between, so no letters could mend it.
-fn has_marked_range(text: Str, tokens: [Token]) -> Bool {
-  var previous: Token? = none, gap = ""
-  for word in skimmed(tokens) {
-    if word.is_letter() {
-      if previous is some(first)
-          and is_range_sign(gap, text[first.at..word.at])
-          and (is_marked(first, text) or is_marked(word, text))
-          and is_in_option_style(first, text)
-          and is_in_option_style(word, text) {
-        return true
-      }
-
-      previous = word
-      gap.clear()
-    } else if word.role is not :noun {
-      gap.add(word.text.lower_ascii())
-    }
-  }
-
-  false
-}
-
-// True of "all of A...C", whose dots a plain reference would take for full stops.
-fn has_dotted_range(tokens: [Token]) -> Bool {
-  gaps = tokens.split_where(token => token.is_letter())
-  for at in 1..gaps.size - 1 {
-    if gaps[at].size >= 2 and gaps[at].all(token => token.text == ".") { return true }
-  }
-
-  false
 }
 
 // The wording is this text with some of its letters cut out, each with any @ before it, and it

@@ -1,6 +1,7 @@
 // Splits an option's text into words and signs, and says what part each could play in a reference.
 import unicode
 import ../exam { Letter }
+import ./ranges
 
 // A word, or one character of punctuation. `at` is its offset in bytes.
 internal data Token { at: Size, text: Str, role: Role }
@@ -28,11 +29,11 @@ table role_of_word(word: Str) -> Role {
   "true" or "correct" or "right"      => :verdict
   "false" or "incorrect" or "wrong"   => :verdict
   "is" or "are" or "as" or "of" or "the" or "above" or "." or ";" => :filler
-  "also" or "along" or "together" or "through" or "thru" => :loose_joiner
-  "to" or "with" or "plus" or "-" or "–" or "—" or "+" or "/" => :link
+  "also" or "along" or "together"     => :loose_joiner
+  "with" or "plus" or "+" or "/"      => :link
   "\"" or "'" or "“" or "”" or "‘" or "’" or "«" or "»" => :wrapper
   "[" or "]" or "*" or "@"            => :wrapper
-  else                                => :other
+  else                                => ranges.role_of_sign(word) else :other
 }
 
 // Leaves out spaces and parentheses, so that "(a) and (c)" reads as "a and c".
