@@ -2,6 +2,7 @@
 import ./exam { Group, Guess, Letter, Question, Section, Wording }
 import ./mistake { Mistake, Problem }
 import ./protocol { Content, WrittenOption }
+import ./wording/lists
 import ./wording/places
 import ./wording/plain
 import ./wording/references
@@ -248,7 +249,7 @@ fn read_wordings(options: [OptionLine], take labels: Set<Text>) -> List<Wording>
     }
   }
 
-  if references.find_ordered_list(wordings) is some(index) {
+  if lists.find_ordered_list(wordings) is some(index) {
     fail Mistake { line: options[index].number, problem: :unclear_reference }
   }
 

@@ -1,5 +1,5 @@
 // Judges whether an @ marks the letter after it as a reference. That depends on what the two touch:
-// - With no letter or digit on either side, it's a mark.
+// - With no letter, digit or accent on either side, it's a mark.
 // - Beside a plain letter or digit, it's part of a word, as in "a@b.com" and "@Override".
 // - Otherwise, beside an accent or another script, there's no telling, since many languages put no
 //   space between words. So "@Aと@Cの両方" and "josé@b.com" are crowded, and are refused.
@@ -7,7 +7,7 @@ import unicode
 import ../exam
 import ./tokens { Token, is_accent, is_in_word }
 
-// Only the side before the @ needs a look, since a letter that begins a word isn't a token.
+// Only the side before the @ needs a look, since a letter that begins a word isn't cut from it.
 internal fn is_marked(token: Token, text: Str) -> Bool {
   before = text[..token.at].strip_suffix("@") else return false
   token.is_letter() and unicode.split_suffix_where(before, is_in_word).1.is_empty()

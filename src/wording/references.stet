@@ -1,18 +1,20 @@
 // Finds the letters in an option's text that name other options. A wrong guess either way would
 // spoil the key, so a doubtful option is refused until the teacher marks it, and any other guess is
-// noted for her to check.
-import unicode
+// noted for her to check. Each rule has a module in this folder, and this one applies them.
 import ../exam { Guess, Letter, Wording }
 import ../mistake { Problem }
 import ./at_signs { is_marked }
 import ./doubts
+import ./lists
+import ./lone_letters
 import ./plain
 import ./ranges
-import ./tokens { Token, is_accent, is_byte_for, is_in_word, tokenize }
+import ./tokens { Token, is_byte_for, tokenize }
 
 // If any letters are marked, as in "@A, but only in winter", they're the references. Otherwise
 // an option has references only if it says nothing else, as in "both A and C". `labels` has the
-// letters that the question uses for other things.
+// letters that the question uses for other things. Of two mistakes, the one that's looked for first
+// is reported.
 pub fn read(text: Str, option_count: Size, labels: Set<Text> = Set()) -> Wording fails Problem {
   claim if succeeds { is_cut_from(result, text) }
   claim if succeeds { is_cut_at_marks(result, text) or result.guess == :rewritten }
@@ -24,7 +26,7 @@ pub fn read(text: Str, option_count: Size, labels: Set<Text> = Set()) -> Wording
   if not marked.is_empty() {
     if ranges.has_marked_range(text, tokens) { fail Problem.letter_range }
     if doubts.is_half_marked(text, tokens, option_count) { fail Problem.half_marked }
-    return Wording { ..cut_at(text, marked), guess: guess_at_rest(text, tokens, option_count) }
+    return Wording { ..cut_at(text, marked), guess: lone_letters.guess(text, tokens, option_count) }
   }
 
   if plain.is_reference(tokens, option_count) {
@@ -33,84 +35,13 @@ pub fn read(text: Str, option_count: Size, labels: Set<Text> = Set()) -> Wording
     }
 
     wording = cut_at(text, tokens)
-    is_set_apart = is_grouped(wording) or has_aside(text, wording.letters.size)
-    will_be_sorted = is_list(tokens) and not is_set_apart
-    if will_be_sorted and has_verb_at_each_end(tokens) { fail Problem.unclear_reference }
-    return Wording { ..wording, is_list: will_be_sorted, guess: :rewritten }
+    is_list = lists.is_list(text, tokens, wording)
+    if is_list and lists.has_verb_at_each_end(tokens) { fail Problem.unclear_reference }
+    return Wording { ..wording, is_list, guess: :rewritten }
   }
 
   if doubts.may_hold_reference(text, tokens, option_count) { fail Problem.unclear_reference }
-  Wording { texts: [text], guess: guess_at_rest(text, tokens, option_count) }
-}
-
-// Leaving the unmarked letters alone is a guess too, if one of them could name an option.
-fn guess_at_rest(text: Str, tokens: [Token], option_count: Size) -> Guess? {
-  has_lone_letter = tokens.any(token => {
-    token.names_one_of(option_count)
-      and not is_marked(token, text)
-      and not adjoins_accent(text, token.at, token.at + 1)
-      and not (token.is_word("a") and text[token.at + 1..].chars.first()?.is_space() == true)
-  })
-
-  if has_lone_letter { :kept } else { none }
-}
-
-// True if accents that were sent apart from their letters make text[start..end] part of a word, as
-// each letter of "ça" is. A token ends at such an accent.
-fn adjoins_accent(text: Str, start: Int, end: Int) -> Bool {
-  before = unicode.split_suffix_where(text[..start], is_accent).0
-  not unicode.split_suffix_where(before, is_in_word).1.is_empty()
-    or (text[end..].chars.first() is some(next) and is_accent(next))
-}
-
-// Finds the first of a question's options whose letters would be sorted, although their order is
-// all that tells it from another, as with "A and B" and "(b) and (a)".
-pub fn find_ordered_list(options: [Wording]) -> Size? {
-  claim if result is some(at) { at < options.size } else { exam.keeps_orders(options) }
-
-  if not options.any(option => option.is_list) { return none }
-
-  words = options.map(option => bare_words(option.texts))
-  named = options.map(option => option.letters.sorted())
-  for at, option in options {
-    invariant every first in options[..at] {
-      every second in options { not (exam.differ_in_order(first, second) and first.is_list) }
-    }
-
-    if not option.is_list { continue }
-    for other_at, other in options {
-      invariant every second in options[..other_at] { not exam.differ_in_order(option, second) }
-
-      prove if option.texts == other.texts { words[other_at] == words[at] }
-      prove if is_permutation(option.letters, other.letters) { named[other_at] == named[at] }
-      if words[other_at] == words[at]
-          and named[other_at] == named[at]
-          and other.letters != option.letters {
-        return at
-      }
-    }
-  }
-
-  none
-}
-
-// Leaves out case, spacing and punctuation. An @ follows each of the texts, to keep the letters'
-// places among the words.
-fn bare_words(texts: [Text]) -> Text {
-  var words = ""
-  for text in texts {
-    for c in text.chars {
-      if not (c.is_space()
-          or unicode.is_punctuation_or_symbol(c)
-          or unicode.is_default_ignorable(c)) {
-        words.push_char(c.lower_ascii())
-      }
-    }
-
-    words.push('@')
-  }
-
-  words
+  Wording { texts: [text], guess: lone_letters.guess(text, tokens, option_count) }
 }
 
 // Cuts the text at each of these tokens that's a letter.
@@ -138,46 +69,7 @@ fn cut_at(text: Str, cuts: [Token]) -> Wording {
   Wording { texts, letters }
 }
 
-// True if the letters are one list, such as "A, B and D", which means the same in any order.
-fn is_list(tokens: [Token]) -> Bool {
-  first = tokens.find_where(token => token.is_letter()) else return false
-  last = tokens.find_last_where(token => token.is_letter()) else return false
-  if first == last or tokens[..first].any(token => token.is_word("not")) { return false }
-
-  // "A, and B is false" is two clauses, and only the second letter is false.
-  if tokens[first + 1].role is :comma
-      and last == first + 3
-      and tokens[last..].any(token => token.role is :verdict) {
-    return false
-  }
-
-  tokens[last - 1].role is :joiner
-    and tokens[first..last - 1].all(token => token.role is :letter(_) | :comma)
-}
-
-// True of "the answer is A and B is wrong", whose letters look like one list but are in two
-// clauses.
-fn has_verb_at_each_end(tokens: [Token]) -> Bool {
-  first = tokens.find_where(token => token.is_letter()) else return false
-  last = tokens.find_last_where(token => token.is_letter()) else return false
-  tokens[..first].any(token => token.is_verb()) and tokens[last..].any(token => token.is_verb())
-}
-
-// True if parentheses set some letters apart, as in "(A, B) or C" but not in "(a), (b) or (c)".
-fn is_grouped(wording: Wording) -> Bool {
-  require not wording.letters.is_empty()
-
-  gaps = wording.texts[1..wording.letters.size]
-  gaps.any(gap => gap.has('(') != gaps[0].has('(') or gap.has(')') != gaps[0].has(')'))
-}
-
-// True if parentheses give some of the letters words of their own, as in "A or (B is false)".
-fn has_aside(text: Str, letter_count: Size) -> Bool {
-  text.split('(').list()[1..].any(opened => {
-    inside = tokenize(opened.cut(')').0)
-    inside.size > 1 and 0 < inside.count(token => token.is_letter()) < letter_count
-  })
-}
+// What follows says what it means to have cut a text rightly, and never runs.
 
 // The wording is this text with some of its letters cut out, each with any @ before it, and it
 // names those letters in the order that she wrote them. This doesn't say which letters should be
