@@ -5,6 +5,7 @@ import tasks
 import server/scenarios { checkpoint, send_sigterm, wait, write_bytes }
 import ./audit { ExamPlan }
 import ./by_hand { ClassPlan }
+import ./replies { keys_in, letters_of, origins_of, receipts_in, versions_in, without_advice }
 
 fn with_server(scenario: fn()) {
   scenarios.run(main, settings: ["--listen", "127.0.0.1:8090"], scenario)
@@ -82,7 +83,7 @@ const quiz = """
 
 test "each version comes back numbered, with its key and total" with scenarios {
   with_server(() => {
-    [_, first, second] = send_last("a", quiz).split_text("VERSION ") else panic("not two versions")
+    [first, second] = versions_in(send_last("a", quiz)) else panic("not two versions")
     expect first == """
       1 Quiz
       SECTION 1 Sums
@@ -149,11 +150,11 @@ test "she's told of letters that were taken for references, and can put them rig
 
     mended = "{start}LITERAL ANSWER A and B\nLITERAL OPTION C only\n"
     expect send("a", "REDO 1 s\n{mended}END SECTION\n") == accepted
-    papers = send_last("a", "FINISH\n").split_text("VERSION ")
-    expect papers.size == 4 and papers[0] == ""
-    for printed in papers[1..] {
-      key = printed.cut_text("KEY 1 ").1 else panic("no key")
-      expect printed.contains("OPTION {key[..1]} A and B\n") and printed.contains(" C only\n")
+    papers = send_last("a", "FINISH\n")
+    expect receipts_in(papers) == "" and versions_in(papers).size == 3
+    for printed in versions_in(papers) {
+      key = letters_of(keys_in(printed))
+      expect printed.contains("OPTION {key} A and B\n") and printed.contains(" C only\n")
     }
   })
 }
@@ -280,7 +281,7 @@ const three_sheets = "SHEET 1 ACBD Ann Lee\nSHEET 2 cb,-a Bo\nSHEET 4 AEAB Cy\n"
 // Sends the 31 lines of the example that come before its FINISH, and expects their usual replies.
 fn begin_example(connection: Str) {
   expect send(connection, example.utf8_lossy().cut_text("FINISH").0).lines()
-    == example_reply.utf8_lossy().cut_text("VERSION").0.lines()
+    == receipts_in(example_reply.utf8_lossy()).lines()
 }
 
 // Returns the reply to these lines and MARK, when they're sent after the example.
@@ -319,14 +320,15 @@ test "the README's class is marked as it shows" with scenarios {
 test "a mistyped sheet is told of in its place, and counts in nothing" with scenarios {
   with_server(() => {
     mistyped = "SHEET 5 ACBD Ed\nSHEET 1 ACB Flo\nSHEET 1 AC?D Gus\nSHEET 1 ACBD\n"
-    lines = mark_example("{mistyped}SHEET 3 BACD Hal\n").lines()
-    expect lines[..4].map(line => line.cut(':').0) == [
+    reply = mark_example("{mistyped}SHEET 3 BACD Hal\n")
+    expect without_advice(reply)[..4] == [
       "UNMARKED no_such_version line 32",
       "UNMARKED bad_answers line 33",
       "UNMARKED bad_answers line 34",
       "UNMARKED missing_text line 35",
     ]
 
+    lines = reply.lines()
     expect lines[4] == "SCORE version 3 points 5.5 missed none: Hal"
     expect lines.last_items(2) == ["CLASS sheets 1 mean 5.5 total 5.5", "DONE"]
     expect lines[4..] == mark_example("SHEET 3 BACD Hal\n").lines()
@@ -410,7 +412,7 @@ test "a bad CREDIT or DROP is refused at MARK, and nothing is marked" with scena
   with_server(() => {
     begin_example("a")
     expect send("a", "{three_sheets}{line}\n") == ""
-    expect send_last("a", "MARK\n").lines().map(reply => reply.cut(':').0) == ["ERR {code} line 35"]
+    expect without_advice(send_last("a", "MARK\n")) == ["ERR {code} line 35"]
   })
 }
 
@@ -456,7 +458,7 @@ test "any class gets the marks that it would by hand, from the printed papers" (
   with_server(() => {
     printed = send_last("a", "{plan.exam()}FINISH\n")
     (lines, marks) = plan.mark(by_hand.read_papers(printed))
-    expect send_last("b", "{plan.exam()}{lines}MARK\n") == "{printed.cut_text("VERSION").0}{marks}"
+    expect send_last("b", "{plan.exam()}{lines}MARK\n") == "{receipts_in(printed)}{marks}"
   })
 }
 
@@ -475,10 +477,9 @@ test "a copy of any exam's printed key misses nothing" (plan: ExamPlan) with sce
   text = audit.write(plan).text
   with_server(() => {
     var sheets = "", scores = ""
-    for index, printed in send_last("a", text).split_text("VERSION ")[1..] {
-      keys = printed.split_text("\nKEY ")[1..].map(line => Text(line.words().list()[1]))
+    for index, printed in versions_in(send_last("a", text)) {
       total = printed.split_text("\nTOTAL ")[1].cut('\n').0
-      sheets.add("SHEET {index + 1} {keys.join("")} Al\n")
+      sheets.add("SHEET {index + 1} {letters_of(keys_in(printed))} Al\n")
       scores.add("SCORE version {index + 1} points {total} missed none: Al\n")
     }
 
@@ -552,56 +553,50 @@ fn section_with_last(questions: Size, marked: [Int]) -> Text {
   "{text}END SECTION\n"
 }
 
-// Returns the letter and the origin on each of a version's KEY lines.
-fn keys_of(printed: Str) -> List<(Text, Text)> {
-  printed.lines().filter_map(line => {
-    ["KEY", _, letter, origin] = line.words().list() else return none
-    (Text(letter), Text(origin))
-  })
-}
-
 test "LAST questions keep her order, and their answers are spread with the rest" with scenarios {
   text = "EXAM 26 7 T\n{section_with_last(8, [2, 5])}{section_with_last(4, [])}FINISH\n"
   with_server(() => {
     reply = send_last("a", text)
-    versions = reply.split_text("VERSION ")[1..].map(printed => keys_of(printed))
+    versions = versions_in(reply).map(printed => keys_in(printed))
     expect versions.size == 26 and reply.count("\nTOTAL 12\n") == 26
     for keys in versions {
-      expect keys[6].1 == "1.2" and keys[7].1 == "1.5"
-      expect keys[..8].map(key => key.0).sorted().join("") == "AABBCCDD"
+      expect origins_of(keys[6..8]) == "1.2 1.5"
+      expect letters_of(keys[..8].sorted_by(key => key.letter)) == "AABBCCDD"
     }
 
-    expect Set.of(versions.map(keys => keys[..6].map(key => key.1))).size > 1
-    expect Set.of(versions.map(keys => keys[7].0)).size > 1
+    expect Set.of(versions.map(keys => origins_of(keys[..6]))).size > 1
+    expect Set.of(versions.map(keys => keys[7].letter)).size > 1
   })
 }
 
 test "a section that's all LAST is printed as she wrote it" with scenarios {
   with_server(() => {
     reply = send_last("a", "EXAM 26 7 T\n{section_with_last(5, [1, 2, 3, 4, 5])}FINISH\n")
-    expect keys_of(reply).map(key => "{key.1} ").join("") == "1.1 1.2 1.3 1.4 1.5 ".repeat(26)
+    expect origins_of(keys_in(reply)) == "1.1 1.2 1.3 1.4 1.5 ".repeat(26).trim()
   })
 }
 
 test "a LAST question's references are rewritten, and a REDO can unmark it" with scenarios {
   plain = example.utf8_lossy()
   marked = plain.replace("QUESTION 2 ", "LAST QUESTION 2 ")
-  today = example_reply.utf8_lossy().split_text("VERSION ")
+  golden = example_reply.utf8_lossy()
   with_server(() => {
-    replies = send_last("a", marked).split_text("VERSION ")
-    expect replies.size == 5 and replies[0] == today[0]
-    for printed in replies[1..] {
-      (key, origin) = keys_of(printed)[2]
+    reply = send_last("a", marked)
+    expect receipts_in(reply) == receipts_in(golden) and versions_in(reply).size == 4
+    for printed in versions_in(reply) {
+      key = keys_in(printed)[2]
       mammals = printed.cut_text("QUESTION 3 2 Which of these is a mammal?\n").1
         else panic("it isn't third")
       options = mammals.lines()[..5]
       named = options.filter(line => line.ends_with("Whale") or line.ends_with("Bat"))
-      expect options.has("OPTION {key} Both {named.map(line => Text(line[7..8])).join(" and ")}")
-      expect origin == "1.1" and printed.contains("\nTOTAL 5.5\n")
+      expect options.has(
+        "OPTION {key.letter} Both {named.map(line => Text(line[7..8])).join(" and ")}"
+      )
+      expect key.origin == "1.1" and printed.contains("\nTOTAL 5.5\n")
     }
 
     redo = "REDO 1 {plain.split_text("\nSECTION ")[1]}FINISH"
-    expect send_last("b", marked.replace("FINISH", redo)).split_text("VERSION ")[1..] == today[1..]
+    expect versions_in(send_last("b", marked.replace("FINISH", redo))) == versions_in(golden)
   })
 }
 
@@ -613,15 +608,15 @@ test "a LAST question's mistakes get the usual replies" with scenarios {
     ("LAST ANSWER No", "LAST OPTION No", "no_answer"),
   )
   with_server(() => {
-    expect send("a", sums.replace(right, wrong)).cut(':').0
-      == "OK exam versions 4\nREFUSED section 1 {refusal} line 3"
+    expect without_advice(send("a", sums.replace(right, wrong)))
+      == ["OK exam versions 4", "REFUSED section 1 {refusal} line 3"]
   })
 }
 
 test "a LAST question must be inside a section" with scenarios {
   with_server(() => {
-    expect send_last("a", sums.replace("SECTION Sums\n", "")).cut(':').0
-      == "OK exam versions 4\nERR no_section line 2"
+    expect without_advice(send_last("a", sums.replace("SECTION Sums\n", "")))
+      == ["OK exam versions 4", "ERR no_section line 2"]
   })
 }
 
@@ -629,7 +624,7 @@ test "a LAST question under a passage takes the passage to the end" with scenari
   text = example.utf8_lossy().replace("QUESTION 1 When", "LAST QUESTION 1 When")
   with_server(() => {
     reply = send_last("a", text)
-    expect keys_of(reply).map(key => "{key.1} ").join("") == "1.1 1.3 1.2 2.1 ".repeat(4)
+    expect origins_of(keys_in(reply)) == "1.1 1.3 1.2 2.1 ".repeat(4).trim()
     expect reply.count("\nPASSAGE 2-3 ") == 4
   })
 }
@@ -639,7 +634,7 @@ test "no papers are made while LAST would split a passage" with scenarios {
     .replace("QUESTION 2 ", "LAST QUESTION 2 ")
     .replace("QUESTION 1.5 ", "LAST QUESTION 1.5 ")
   with_server(() => {
-    expect send("a", text).lines().map(line => Text(line.cut(':').0)) == [
+    expect without_advice(send("a", text)) == [
       "OK exam versions 4",
       "REFUSED section 1 split_passage line 11",
       "OK section 2 questions 1 points 1",
@@ -658,10 +653,10 @@ fn mammals_and(line: Str) -> Text { exam_with("OPTION Whale\nOPTION Shark\nOPTIO
 
 // Expects the section to be refused and no papers to be made, and returns the advice.
 fn expect_refused(text: Str, code: Str, line: Int = 7) -> Text {
-  reply = send("refused {text}", "{text}FINISH\n").lines().map(sent => Text(sent))
-  expect reply.map(sent => Text(sent.cut(':').0))
+  reply = send("refused {text}", "{text}FINISH\n")
+  expect without_advice(reply)
     == ["OK exam versions 4", "REFUSED section 1 {code} line {line}", "MISSING section 1"]
-  reply[1].cut(':').1 else panic("no advice")
+  reply.lines()[1].cut(':').1 else panic("no advice")
 }
 
 // The reply to an exam of one question.
@@ -669,8 +664,8 @@ data Papers { checks: Size, keys: Text, options: List<List<Text>>, answers: List
 
 fn papers_for(text: Str) -> Papers {
   reply = send_last("accepted {text}", "{text}FINISH\n")
-  keys = keys_of(reply).map(key => key.0).join("")
-  options = reply.split_text("VERSION ")[1..].map(printed => {
+  keys = letters_of(keys_in(reply))
+  options = versions_in(reply).map(printed => {
     printed.lines().filter(line => line.starts_with("OPTION ")).map(line => Text(line[9..]))
   })
 
@@ -718,9 +713,7 @@ test "an option that begins with an amount and speaks of those above isn't shuff
 test "sheets for an option that's refused are marked once it's LITERAL" with scenarios {
   marking = "SHEET 2 C Bo\nMARK\n"
   with_server(() => {
-    expect send("a", mammals_and("ANSWER All three above") + marking)
-        .lines()
-        .map(line => Text(line.cut(':').0))
+    expect without_advice(send("a", mammals_and("ANSWER All three above") + marking))
       == ["OK exam versions 4", "REFUSED section 1 unpinned_above line 7", "MISSING section 1"]
     expect send_last("b", mammals_and("LITERAL ANSWER All three above") + marking).lines()[2]
       == "SCORE version 2 points 1 missed none: Bo"
@@ -851,8 +844,8 @@ test "marking any of an exam's options LITERAL leaves its keys as they were" (
   }
 
   with_server(() => {
-    keys = keys_of(send_last("a", text))
-    expect not keys.is_empty() and keys_of(send_last("b", literal)) == keys
+    keys = keys_in(send_last("a", text))
+    expect not keys.is_empty() and keys_in(send_last("b", literal)) == keys
   })
 }
 
@@ -974,18 +967,18 @@ test "true or false questions push the others' answers to C and D, unless they'r
   others = "QUESTION 1 q\nANSWER w\nOPTION x\nOPTION y\nOPTION z\n".repeat(10)
   start = "EXAM 26 1 T\nSECTION s\n{true_or_false}"
   with_server(() => {
-    mixed = send_last("a", "{start}{others}END SECTION\nFINISH\n").split_text("VERSION ")[1..]
-    apart = send_last("b", "{start}END SECTION\nSECTION t\n{others}END SECTION\nFINISH\n")
-      .split_text("VERSION ")[1..]
+    mixed = versions_in(send_last("a", "{start}{others}END SECTION\nFINISH\n"))
+    apart =
+      versions_in(send_last("b", "{start}END SECTION\nSECTION t\n{others}END SECTION\nFINISH\n"))
     expect mixed.size == 26 and apart.size == 26
     origins = List.filled_by(10, at => "1.{at + 11}")
     for printed in mixed {
-      letters = keys_of(printed).filter(key => origins.has(key.1)).map(key => key.0)
-      expect letters.sorted().join("") == "CCCCCDDDDD"
+      keys = keys_in(printed).filter(key => origins.has(key.origin))
+      expect letters_of(keys.sorted_by(key => key.letter)) == "CCCCCDDDDD"
     }
 
     for printed in apart {
-      letters = keys_of(printed)[10..].map(key => key.0).join("")
+      letters = letters_of(keys_in(printed)[10..])
       expect ["A", "B", "C", "D"].all(letter => letters.count(letter) >= 2)
     }
   })
@@ -995,14 +988,11 @@ test "a refused section that's sent again by SECTION is a second section" with s
   section = "SECTION s\nQUESTION 1 q\nOPTION x\nOPTION y\nEND SECTION\n"
   mended = section.replace("OPTION y", "ANSWER y")
   with_server(() => {
-    expect send("a", "EXAM 4 1 T\n{section}{mended}FINISH\n")
-        .lines()
-        .map(line => Text(line.cut(':').0))
-      == [
-        "OK exam versions 4",
-        "REFUSED section 1 no_answer line 3",
-        "OK section 2 questions 1 points 1",
-        "MISSING section 1",
-      ]
+    expect without_advice(send("a", "EXAM 4 1 T\n{section}{mended}FINISH\n")) == [
+      "OK exam versions 4",
+      "REFUSED section 1 no_answer line 3",
+      "OK section 2 questions 1 points 1",
+      "MISSING section 1",
+    ]
   })
 }
