@@ -1,23 +1,20 @@
 // These tests run the real main on a simulated network and clock.
-import codec
-import sha256 { sha256 }
 import tasks
 import server/scenarios { checkpoint, send_sigterm, wait, write_bytes }
-import ./audit { ExamPlan }
-import ./by_hand { ClassPlan }
-import ./replies { keys_in, letters_of, origins_of, receipts_in, versions_in, without_advice }
+import ./scenes/audit { ExamPlan }
+import ./scenes/replies { keys_in, letters_of, receipts_in, versions_in, without_advice }
 
-fn with_server(scenario: fn()) {
+pub fn with_server(scenario: fn()) {
   scenarios.run(main, settings: ["--listen", "127.0.0.1:8090"], scenario)
 }
 
 // Sends text on the named connection, and returns what arrives within a second.
-fn send(connection: Str, text: Str) -> Text {
+pub fn send(connection: Str, text: Str) -> Text {
   write_bytes(connection, text, 1s).bytes().utf8_lossy()
 }
 
 // The same, for text that makes the server close the connection.
-fn send_last(connection: Str, text: Str) -> Text {
+pub fn send_last(connection: Str, text: Str) -> Text {
   reply = write_bytes(connection, text, 1s)
   expect reply.is_closed()
   reply.bytes().utf8_lossy()
@@ -207,439 +204,6 @@ test "the advice for the previous option says when LAST is right, and what to do
     advice = reply.strip_prefix("REFUSED section 1 unpinned_above line 7: ")
       else panic("another reply: {reply}")
     expect advice.contains("LAST") and advice.contains("@")
-  })
-}
-
-// Nothing is saved, so a teacher gets a lost key back by sending the same exam and seed again,
-// perhaps to a later release. If one of the next four tests fails, the key that she gets would no
-// longer fit the papers that she handed out. So mend the code, and not the expected reply.
-
-const example: [u8] = embed "../examples/quiz.txt"
-const example_reply: [u8] = embed "../test/golden/quiz-reply.txt"
-const mixed_exam: [u8] = embed "../test/golden/mixed.txt"
-
-fn digest(reply: Str) -> Text { codec.hex(sha256(reply)) }
-
-test "the example's four versions never change" with scenarios {
-  with_server(() => {
-    expect send_last("a", example.utf8_lossy()).lines() == example_reply.utf8_lossy().lines()
-  })
-}
-
-test "26 versions with passages, pins, references and a REDO never change" with scenarios {
-  with_server(() => {
-    checks = """
-      CHECK section 2 line 15 rewritten: A, C and D
-      CHECK section 2 line 16 rewritten: (c) but not (a)
-      CHECK section 2 line 18 rewritten: Same as option C
-      CHECK section 2 line 22 rewritten: Neither A nor D
-
-      """
-    reply = send_last("a", mixed_exam.utf8_lossy())
-    expect reply.contains("{checks}OK section 2 ")
-    expect digest(reply.replace_first(checks, ""))
-      == "9f2aed9b519b996f0cd7e97311aa9a275deaf34e751f67fc2952b619d5a0f331"
-  })
-}
-
-test "26 versions with LAST questions, alone and under passages, never change" with scenarios {
-  var text = mixed_exam.utf8_lossy()
-  for start in ["QUESTION 0.25 ", "QUESTION 0 ", "QUESTION 1 ¿Quién?", "QUESTION 1 Its"] {
-    text = text.replace(start, "LAST {start}")
-  }
-
-  with_server(() => {
-    reply = send_last("a", text)
-    papers = reply.find_bytes("VERSION ") else panic("no papers: {reply}")
-    expect digest(reply[papers..])
-      == "b3aacdebf26710fd05cfee7156a573415f569a5f0a9c0437718f8332ad931b9f"
-  })
-}
-
-test "long sections, with from 2 to 26 options in a question, never change" with scenarios {
-  var text = "EXAM 5 0 Long\n"
-  for questions in [300, 1, 40] {
-    text.add("SECTION s\n")
-    for question in 0..questions {
-      text.add("QUESTION 1 q{question}\nANSWER right\n")
-      for option in 0..=question % 25 { text.add("OPTION wrong{option}\n") }
-    }
-
-    text.add("END SECTION\n")
-  }
-
-  with_server(() => {
-    expect digest(send_last("a", text + "FINISH\n"))
-      == "69ec79e5a651c5a02438141af19820b4c04ae98d92eb9a5fac3aafcc4397bc18"
-  })
-}
-
-// The example's four keys are ACBD, CBAD, BACD and ACDB. These are lines 32 to 34 if they come
-// first.
-const three_sheets = "SHEET 1 ACBD Ann Lee\nSHEET 2 cb,-a Bo\nSHEET 4 AEAB Cy\n"
-
-// Sends the 31 lines of the example that come before its FINISH, and expects their usual replies.
-fn begin_example(connection: Str) {
-  expect send(connection, example.utf8_lossy().cut_text("FINISH").0).lines()
-    == receipts_in(example_reply.utf8_lossy()).lines()
-}
-
-// Returns the reply to these lines and MARK, when they're sent after the example.
-fn mark_example(lines: Str) -> Text {
-  connection = "teacher of {lines}"
-  begin_example(connection)
-  send_last(connection, "{lines}MARK\n")
-}
-
-const three_marks = """
-  SCORE version 1 points 5.5 missed none: Ann Lee
-  SCORE version 2 points 3.5 missed 3,4: Bo
-  SCORE version 4 points 2 missed 2,3: Cy
-  ITEM 1.1 right 2 blank 0 A 1 B 0 C 0 D 2 E 0
-  ITEM 1.2 right 2 blank 1 A 2 B 0 C 0
-  ITEM 1.3 right 2 blank 1 A 2 B 0 C 0
-  ITEM 2.1 right 2 blank 0 A 2 B 0 C 1 D 0
-  CLASS sheets 3 mean 3.67 total 5.5
-  DONE
-
-  """
-
-test "MARK gets each sheet's score, each question's counts and the class's mean" with scenarios {
-  with_server(() => { expect mark_example(three_sheets) == three_marks })
-}
-
-const example_class: [u8] = embed "../examples/class.txt"
-
-test "the README's class is marked as it shows" with scenarios {
-  with_server(() => {
-    begin_example("a")
-    expect send_last("a", example_class.utf8_lossy()) == three_marks
-  })
-}
-
-test "a mistyped sheet is told of in its place, and counts in nothing" with scenarios {
-  with_server(() => {
-    mistyped = "SHEET 5 ACBD Ed\nSHEET 1 ACB Flo\nSHEET 1 AC?D Gus\nSHEET 1 ACBD\n"
-    reply = mark_example("{mistyped}SHEET 3 BACD Hal\n")
-    expect without_advice(reply)[..4] == [
-      "UNMARKED no_such_version line 32",
-      "UNMARKED bad_answers line 33",
-      "UNMARKED bad_answers line 34",
-      "UNMARKED missing_text line 35",
-    ]
-
-    lines = reply.lines()
-    expect lines[4] == "SCORE version 3 points 5.5 missed none: Hal"
-    expect lines.last_items(2) == ["CLASS sheets 1 mean 5.5 total 5.5", "DONE"]
-    expect lines[4..] == mark_example("SHEET 3 BACD Hal\n").lines()
-  })
-}
-
-test "MARK needs no sheets" with scenarios {
-  with_server(() => {
-    expect mark_example("") == """
-      ITEM 1.1 right 0 blank 0 A 0 B 0 C 0 D 0 E 0
-      ITEM 1.2 right 0 blank 0 A 0 B 0 C 0
-      ITEM 1.3 right 0 blank 0 A 0 B 0 C 0
-      ITEM 2.1 right 0 blank 0 A 0 B 0 C 0 D 0
-      CLASS sheets 0 mean 0 total 5.5
-      DONE
-
-      """
-  })
-}
-
-test "sheets wait for a missing section, and are judged against its REDO" with scenarios {
-  with_server(() => {
-    begin_example("a")
-    expect send("a", "{three_sheets}REDO 2 Food\nEND SECTION\nMARK\n")
-      == "REFUSED section 2 no_questions line 35: this needs at least one question under it\n"
-        + "MISSING section 2: send it again with REDO, and then MARK\n"
-
-    question = "QUESTION 3 What are sweet peppers rich in?\nLITERAL ANSWER Vitamins A and C\n"
-    expect send(
-      "a",
-      "REDO 2 Food\n{question}OPTION Fat\nOPTION Protein\nOPTION Salt\nEND SECTION\n",
-    ) == "OK section 2 questions 1 points 3\n"
-    expect send_last("a", "MARK\n")
-      == three_marks
-        .replace("points 5.5", "points 7.5")
-        .replace("points 2 ", "points 4 ")
-        .replace("mean 3.67 total 5.5", "mean 5 total 7.5")
-  })
-}
-
-test "FINISH ignores the class and its corrections, even mistyped ones" with scenarios {
-  with_server(() => {
-    begin_example("a")
-    reply = send_last("a", "{three_sheets}CREDIT 1.1 A\nDROP 1.3\n{each("", "DROP x\n")}FINISH\n")
-    expect reply.lines() == example_reply.utf8_lossy().lines()[4..]
-  })
-}
-
-test "CREDIT gives the points to just the options that it names" with scenarios {
-  with_server(() => {
-    expect mark_example("{three_sheets}CREDIT 1.1 A D\n")
-      == three_marks
-        .replace("points 2 missed 2,3", "points 4 missed 2")
-        .replace("1.1 right 2", "1.1 right 3")
-        .replace("mean 3.67", "mean 4.33")
-    expect mark_example("{three_sheets}CREDIT 1.1 A\n")
-      == three_marks
-        .replace("points 3.5 missed 3,4", "points 1.5 missed 1,3,4")
-        .replace("points 5.5 missed none", "points 3.5 missed 3")
-        .replace("points 2 missed 2,3", "points 4 missed 2")
-        .replace("1.1 right 2", "1.1 right 1")
-        .replace("mean 3.67", "mean 3")
-  })
-}
-
-test "DROP makes a question count for nobody, until a CREDIT replaces it" with scenarios {
-  with_server(() => {
-    expect mark_example("{three_sheets}DROP 1.3\n")
-      == three_marks
-        .replace("points 2 missed 2,3", "points 2 missed 3")
-        .replace("points 3.5", "points 2")
-        .replace("points 5.5", "points 4")
-        .replace("1.3 right 2", "1.3 dropped")
-        .replace("mean 3.67 total 5.5", "mean 2.67 total 4")
-    expect mark_example("{three_sheets}DROP 1.1\nCREDIT 1.1 D\n") == three_marks
-  })
-}
-
-test "a bad CREDIT or DROP is refused at MARK, and nothing is marked" with scenarios {
-  (line, code) = each(("CREDIT 1.2 D", "no_such_option"), ("DROP 2.2", "no_such_question"))
-  with_server(() => {
-    begin_example("a")
-    expect send("a", "{three_sheets}{line}\n") == ""
-    expect without_advice(send_last("a", "MARK\n")) == ["ERR {code} line 35"]
-  })
-}
-
-test "the class may come before its sections, and name what only a REDO adds" with scenarios {
-  with_server(() => {
-    expect send("a", "{heading}CREDIT 1.1 C\nSHEET 2 C Al\nSECTION s\nEND SECTION\nMARK\n")
-      .ends_with("MISSING section 1: send it again with REDO, and then MARK\n")
-
-    question = "QUESTION 1 q\nLAST ANSWER x\nLAST OPTION y\nLAST OPTION z\n"
-    expect send_last("a", "REDO 1 s\n{question}END SECTION\nMARK\n") == accepted + """
-      SCORE version 2 points 1 missed none: Al
-      ITEM 1.1 right 1 blank 0 A 0 B 0 C 1
-      CLASS sheets 1 mean 1 total 1
-      DONE
-
-      """
-  })
-}
-
-// The lines that come before the first ITEM.
-fn sheet_lines(lines: Str) -> Text { mark_example(lines).cut_text("ITEM").0 }
-
-test "a sheet that fits another version better is doubted, and keeps its mark" with scenarios {
-  with_server(() => {
-    expect sheet_lines("SHEET 1 CBAD Di\n")
-      == "SCORE version 1 points 1 missed 1,2,3: Di\nDOUBT fits version 2: Di\n"
-  })
-}
-
-test "a doubt needs more than half of the questions that count, and follows CREDIT" with scenarios {
-  sheet = "SHEET 1 CB-- Ed\n"
-  with_server(() => {
-    expect sheet_lines(sheet) == "SCORE version 1 points 0 missed 1,2,3,4: Ed\n"
-    expect sheet_lines("{sheet}DROP 2.1\n")
-      == "SCORE version 1 points 0 missed 1,2,3: Ed\nDOUBT fits version 2: Ed\n"
-    expect sheet_lines("SHEET 1 CBB- Ed\nCREDIT 1.2 B C\n")
-      == "SCORE version 1 points 3 missed 1,4: Ed\nDOUBT fits version 2: Ed\n"
-  })
-}
-
-test "any class gets the marks that it would by hand, from the printed papers" (plan: ClassPlan)
-    with scenarios {
-  with_server(() => {
-    printed = send_last("a", "{plan.exam()}FINISH\n")
-    (lines, marks) = plan.mark(by_hand.read_papers(printed))
-    expect send_last("b", "{plan.exam()}{lines}MARK\n") == "{receipts_in(printed)}{marks}"
-  })
-}
-
-test "students who chose the same options get the same points" (plan: ClassPlan, picks: List<u8>)
-    with scenarios {
-  with_server(() => {
-    papers = by_hand.read_papers(send_last("a", "{plan.exam()}FINISH\n"))
-    reply = send_last("b", "{plan.exam()}{plan.like_minded(papers, picks)}MARK\n")
-    scores = reply.lines().filter(line => line.starts_with("SCORE "))
-    expect scores.size == plan.versions
-    expect Set.of(scores.map(line => Text(line.words().list()[4]))).size == 1
-  })
-}
-
-test "a copy of any exam's printed key misses nothing" (plan: ExamPlan) with scenarios {
-  text = audit.write(plan).text
-  with_server(() => {
-    var sheets = "", scores = ""
-    for index, printed in versions_in(send_last("a", text)) {
-      total = printed.split_text("\nTOTAL ")[1].cut('\n').0
-      sheets.add("SHEET {index + 1} {letters_of(keys_in(printed))} Al\n")
-      scores.add("SCORE version {index + 1} points {total} missed none: Al\n")
-    }
-
-    expect send_last("b", text.replace("FINISH\n", "{sheets}MARK\n"))
-      .contains("\n{scores}ITEM 1.1 ")
-  })
-}
-
-const sums = """
-  EXAM 4 7 Quiz
-  SECTION Sums
-  LAST QUESTION 3 Is 91 prime?
-  LAST OPTION Yes
-  LAST ANSWER No
-  QUESTION 1 Is 4 even?
-  LAST ANSWER Yes
-  LAST OPTION No
-  END SECTION
-
-  """
-
-const sums_accepted = "OK exam versions 4\nOK section 1 questions 2 points 4\n"
-
-test "a LAST question ends its section, and is printed like any other" with scenarios {
-  more = each("", "MORE Try dividing by 7.\n")
-  printed = """
-    SECTION 1 Sums
-    QUESTION 1 1 Is 4 even?
-    OPTION A Yes
-    OPTION B No
-    QUESTION 2 3 Is 91 prime?
-    {more}OPTION A Yes
-    OPTION B No
-    KEY 1 A 1.2
-    KEY 2 B 1.1
-    TOTAL 4
-
-    """
-  papers = List.filled_by(4, at => "VERSION {at + 1} Quiz\n{printed}").join("")
-  with_server(() => {
-    expect send_last("a", sums.replace("prime?\n", "prime?\n{more}") + "FINISH\n")
-      == "{sums_accepted}{papers}DONE\n"
-  })
-}
-
-test "marking names a LAST question by where she wrote it" with scenarios {
-  with_server(() => {
-    expect send_last("a", "{sums}SHEET 3 AA Bo\nMARK\n") == sums_accepted + """
-      SCORE version 3 points 1 missed 2: Bo
-      ITEM 1.1 right 0 blank 0 A 1 B 0
-      ITEM 1.2 right 1 blank 0 A 1 B 0
-      CLASS sheets 1 mean 1 total 4
-      DONE
-
-      """
-    expect send_last("b", "{sums}SHEET 3 AA Bo\nCREDIT 1.1 A\nMARK\n").lines()[2]
-      == "SCORE version 3 points 4 missed none: Bo"
-    expect send_last("c", "{sums}SHEET 3 AA Bo\nDROP 1.1\nMARK\n").lines()[2]
-      == "SCORE version 3 points 1 missed none: Bo"
-  })
-}
-
-// A section of questions with four options, in which those with these numbers are LAST.
-fn section_with_last(questions: Size, marked: [Int]) -> Text {
-  var text = "SECTION s\n"
-  for number in 1..=questions {
-    if marked.has(number) { text.add("LAST ") }
-    text.add("QUESTION 1 q\nANSWER w\nOPTION x\nOPTION y\nOPTION z\n")
-  }
-
-  "{text}END SECTION\n"
-}
-
-test "LAST questions keep her order, and their answers are spread with the rest" with scenarios {
-  text = "EXAM 26 7 T\n{section_with_last(8, [2, 5])}{section_with_last(4, [])}FINISH\n"
-  with_server(() => {
-    reply = send_last("a", text)
-    versions = versions_in(reply).map(printed => keys_in(printed))
-    expect versions.size == 26 and reply.count("\nTOTAL 12\n") == 26
-    for keys in versions {
-      expect origins_of(keys[6..8]) == "1.2 1.5"
-      expect letters_of(keys[..8].sorted_by(key => key.letter)) == "AABBCCDD"
-    }
-
-    expect Set.of(versions.map(keys => origins_of(keys[..6]))).size > 1
-    expect Set.of(versions.map(keys => keys[7].letter)).size > 1
-  })
-}
-
-test "a section that's all LAST is printed as she wrote it" with scenarios {
-  with_server(() => {
-    reply = send_last("a", "EXAM 26 7 T\n{section_with_last(5, [1, 2, 3, 4, 5])}FINISH\n")
-    expect origins_of(keys_in(reply)) == "1.1 1.2 1.3 1.4 1.5 ".repeat(26).trim()
-  })
-}
-
-test "a LAST question's references are rewritten, and a REDO can unmark it" with scenarios {
-  plain = example.utf8_lossy()
-  marked = plain.replace("QUESTION 2 ", "LAST QUESTION 2 ")
-  golden = example_reply.utf8_lossy()
-  with_server(() => {
-    reply = send_last("a", marked)
-    expect receipts_in(reply) == receipts_in(golden) and versions_in(reply).size == 4
-    for printed in versions_in(reply) {
-      key = keys_in(printed)[2]
-      mammals = printed.cut_text("QUESTION 3 2 Which of these is a mammal?\n").1
-        else panic("it isn't third")
-      options = mammals.lines()[..5]
-      named = options.filter(line => line.ends_with("Whale") or line.ends_with("Bat"))
-      expect options.has(
-        "OPTION {key.letter} Both {named.map(line => Text(line[7..8])).join(" and ")}"
-      )
-      expect key.origin == "1.1" and printed.contains("\nTOTAL 5.5\n")
-    }
-
-    redo = "REDO 1 {plain.split_text("\nSECTION ")[1]}FINISH"
-    expect versions_in(send_last("b", marked.replace("FINISH", redo))) == versions_in(golden)
-  })
-}
-
-test "a LAST question's mistakes get the usual replies" with scenarios {
-  (right, wrong, refusal) = each(
-    ("LAST QUESTION 3", "LAST QUESTION x", "bad_points"),
-    ("LAST QUESTION 3 Is 91 prime?", "LAST QUESTION 3", "missing_text"),
-    ("LAST QUESTION", "LITERAL QUESTION", "unknown_command"),
-    ("LAST ANSWER No", "LAST OPTION No", "no_answer"),
-  )
-  with_server(() => {
-    expect without_advice(send("a", sums.replace(right, wrong)))
-      == ["OK exam versions 4", "REFUSED section 1 {refusal} line 3"]
-  })
-}
-
-test "a LAST question must be inside a section" with scenarios {
-  with_server(() => {
-    expect without_advice(send_last("a", sums.replace("SECTION Sums\n", "")))
-      == ["OK exam versions 4", "ERR no_section line 2"]
-  })
-}
-
-test "a LAST question under a passage takes the passage to the end" with scenarios {
-  text = example.utf8_lossy().replace("QUESTION 1 When", "LAST QUESTION 1 When")
-  with_server(() => {
-    reply = send_last("a", text)
-    expect origins_of(keys_in(reply)) == "1.1 1.3 1.2 2.1 ".repeat(4).trim()
-    expect reply.count("\nPASSAGE 2-3 ") == 4
-  })
-}
-
-test "no papers are made while LAST would split a passage" with scenarios {
-  text = example.utf8_lossy()
-    .replace("QUESTION 2 ", "LAST QUESTION 2 ")
-    .replace("QUESTION 1.5 ", "LAST QUESTION 1.5 ")
-  with_server(() => {
-    expect without_advice(send("a", text)) == [
-      "OK exam versions 4",
-      "REFUSED section 1 split_passage line 11",
-      "OK section 2 questions 1 points 1",
-      "MISSING section 1",
-    ]
   })
 }
 
