@@ -1,3 +1,8 @@
+import server/scenarios
+import ../main { send, send_last, with_server }
+import ../scenes/replies { without_advice }
+import ./trial { animals, exam_with, expect_as_written, expect_refused, try_answer, try_options }
+
 test "any way of speaking of the options above or below depends on its place" {
   amount = each("All", "NONE", "Both", "neither", "Any", "Two")
   ending = each("", ".", " are correct", " except B")
@@ -48,4 +53,59 @@ test "other things may be above, below or previous" {
       "Both previously extinct",
     )
   )
+}
+
+test "an option that begins with an amount and speaks of those above isn't shuffled"
+    with scenarios {
+  for text in [
+    "None of the animals listed above",
+    "All three above",
+    "NONE OF THE REASONS GIVEN ABOVE.",
+    "All of the earlier options",
+    "All of the preceding reasons",
+    "Both A and B above",
+    "All above 50 kg",
+  ] {
+    expect_refused(text, "unpinned_above")
+  }
+
+  for text in ["Above the clouds", "Ten or above", "The previous year", "All of these"] {
+    expect_as_written(text)
+  }
+
+  pinned = try_options("{animals}LAST ANSWER None of the animals listed above")
+  expect pinned.keys == "DDDD"
+  expect pinned.answers() == List.filled(4, Text("None of the animals listed above"))
+}
+
+test "a word for an option's place only counts in some phrases" with scenarios {
+  for text in ["All of the aforementioned", "None of the previous animals", "Any earlier date"] {
+    expect_refused(text, "unpinned_above")
+  }
+
+  for text in [
+    "All of the foregoing animals",
+    "None of the following animals",
+    "The earlier options",
+    "Each animal listed above",
+  ] {
+    expect_as_written(text)
+  }
+}
+
+test "the advice for the previous option says when LAST is right, and what to do otherwise"
+    with scenarios {
+  outcome = try_answer("The previous option")
+  expect outcome.refusal == "unpinned_above line 7"
+  expect outcome.advice.contains("LAST") and outcome.advice.contains("@")
+}
+
+test "sheets for an option that's refused are marked once it's LITERAL" with scenarios {
+  text = "{exam_with("{animals}ANSWER All three above")}SHEET 2 C Bo\nMARK\n"
+  with_server(() => {
+    expect without_advice(send("a", text))
+      == ["OK exam versions 4", "REFUSED section 1 unpinned_above line 7", "MISSING section 1"]
+    expect send_last("b", text.replace("ANSWER", "LITERAL ANSWER")).lines()[2]
+      == "SCORE version 2 points 1 missed none: Bo"
+  })
 }
