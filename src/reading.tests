@@ -94,85 +94,3 @@ test "only the options at the end can be marked LAST" {
     problem: :not_last,
   }
 }
-
-test "a reference must name an option that's there, and mustn't lead back to itself" {
-  expect section_of(["QUESTION 1 q", "ANSWER x", "OPTION @A or @C"]) fails Mistake {
-    line: 3,
-    problem: :no_such_option,
-  }
-
-  expect section_of(["QUESTION 1 q", "ANSWER x", "OPTION not @B"]) fails Mistake {
-    line: 3,
-    problem: :circular_reference,
-  }
-
-  expect section_of(["QUESTION 1 q", "ANSWER x", "OPTION not @C", "OPTION not @B"]) fails Mistake {
-    line: 3,
-    problem: :circular_reference,
-  }
-}
-
-test "a plain reference is doubtful if the question uses its letters for something else" {
-  start = each(
-    "QUESTION 1 Which of A and B is larger?\nANSWER x\nOPTION y",
-    "PASSAGE Take points A and B.\nQUESTION 1 q\nANSWER x\nOPTION y",
-    "QUESTION 1 Which blood group?\nANSWER B\nOPTION A",
-    "QUESTION 1 q\nLITERAL ANSWER A only\nLITERAL OPTION B only",
-  )
-  expect section_of("{start}\nOPTION Both A and B".lines()) fails Mistake {
-    problem: :unclear_reference,
-    ..,
-  }
-
-  marked = section_of("{start}\nOPTION Both @A and @B\nLITERAL OPTION Both A and B".lines())
-  expect marked.questions()[0].options.map(option => option.letters.size) == [0, 0, 2, 0]
-}
-
-const four_options = "QUESTION 1 q\nANSWER w\nOPTION x\nOPTION y\nOPTION z\n"
-
-test "the first list that another option has in another order is refused" {
-  (options, line) = each(
-    ("A or B\nC and D\nD and C\nB or A", 6),
-    ("A and B\nA and B\n@B and @A", 6),
-    ("@B and @A\nA and C\nA and B", 8),
-    ("(C, B) or A\nA, B or C", 7),
-    ("A and B\n“@B” and\u{200b} “@A”!", 6),
-  )
-  text = "{four_options}OPTION {options.replace("\n", "\nOPTION ")}"
-  expect section_of(text.lines()) fails Mistake { line, problem: :unclear_reference }
-}
-
-test "a list may stand beside one with the same order, other words or other letters" {
-  other =
-    each("A and B", "@A and @B", "Both B and A", "B & A", "C and A", "@B and @A²", "and @B @A")
-  expect section_of("{four_options}OPTION A and B\nOPTION {other}".lines()).question_count() == 1
-}
-
-test "a list may have another order in another question" {
-  text = "{four_options}OPTION A and B\n{four_options}OPTION B and A"
-  expect section_of(text.lines()).question_count() == 2
-}
-
-test "none of the above has to be pinned" {
-  start = "QUESTION 1 q\nANSWER x\n"
-  expect section_of("{start}OPTION None of the Above".lines()) fails Mistake {
-    line: 3,
-    problem: :unpinned_above,
-  }
-
-  expect section_of("{start}LAST OPTION None of the above".lines()).questions()[0].movable == 1
-  expect section_of("{start}LITERAL OPTION The above map".lines()).questions()[0].movable == 2
-}
-
-test "other ways to say all of the above have to be pinned too" {
-  text = each("All of the options above", "None of the preceding", "All of the\u{a0}above")
-  expect section_of(["QUESTION 1 q", "OPTION x", "ANSWER {text}"]) fails Mistake {
-    line: 3,
-    problem: :unpinned_above,
-  }
-}
-
-test "the end of a word isn't taken for the start of the above" {
-  expect section_of(["QUESTION 1 q", "OPTION x", "ANSWER Breathe above water"]).question_count()
-    == 1
-}

@@ -1,4 +1,5 @@
 import server/scenarios
+import ./spellings { found_in }
 import ./trial { expect_as_written, expect_kept, expect_refused, try_answer }
 
 test "an @ that touches an accent or a letter outside A to Z is refused" with scenarios {
@@ -26,4 +27,15 @@ test "an @ that touches a plain letter or a digit isn't a mark, and nor is a ful
     with scenarios {
   expect_as_written(each("2@Aと", "@A２", "@Aand"))
   expect_kept("＠A")
+}
+
+test "a letter after @ is a reference, and the rest is left alone" {
+  expect found_in("Vitamin A, as in @B (or @c)") == "Vitamin A, as in Z (or Z)"
+  expect found_in("«@A» y también @C") == "«Z» y también Z"
+  expect found_in("@Override or ann@bé.org @") == "@Override or ann@bé.org @"
+}
+
+test "an @ in an address or a formula isn't a mark" {
+  text = each("a@b.com", "A@B")
+  expect found_in(text) == text
 }

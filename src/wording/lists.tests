@@ -1,4 +1,7 @@
 import server/scenarios
+import ../mistake { Mistake }
+import ../samples { section_of }
+import ./references
 import ./trial { Outcome, animals, expect_refused, try_answer, try_options }
 
 test "letters aren't sorted across two statements" with scenarios {
@@ -44,4 +47,73 @@ test "two orders that each lack a mark are accepted, with kept lines" with scena
   outcome = try_options("{animals}ANSWER @A beats @B beats C\nOPTION C beats @B beats @A")
   expect outcome.checks == ["line 7 kept: @A beats @B beats C", "line 8 kept: C beats @B beats @A"]
   expect outcome.keys == "EADB"
+}
+
+test "only a single list may have its letters sorted" {
+  expect references.read(each("both A and C", "neither B nor A", "A, B, or D only"), 5).is_list
+  expect not references.read(
+    each("A but not B", "A and B, or C", "A and B or C", "not A and B", "@A and @B"),
+    5,
+  ).is_list
+}
+
+test "letters that are grouped, or are in separate clauses, keep their order" {
+  expect not references.read(
+    each("(A, B) or C", "A, (B or C)", "(A, B) or (C)", "A, and B is false"),
+    5,
+  ).is_list
+  expect references.read(
+    each(
+      "(a), (b) or (c)",
+      "a), b) and c)",
+      "both (A and B)",
+      "neither A, nor B",
+      "A, B, and C are false",
+    ),
+    5,
+  ).is_list
+}
+
+test "no list has parentheses around a part of it that's more than one letter" {
+  words = each("only A or B is false", "either A, B or C only", "A and B only").words().list()
+  for start in 0..words.size {
+    for end in start + 2..=words.size {
+      (before, inside, after) = (words[..start], words[start..end], words[end..])
+      wording = references.read("{before.join(" ")} ({inside.join(" ")}) {after.join(" ")}", 5)
+      enclosed = inside.count(word => word is "A" | "A," | "B" | "C")
+      if 0 < enclosed < wording.letters.size { expect not wording.is_list }
+    }
+  }
+}
+
+test "parentheses around one letter, all of them or none leave a list as it is" {
+  expect references.read(
+    each("A and (B)", "(both A and B)", "A and B (only)", "(a) or (b) is false"),
+    5,
+  ).is_list
+}
+
+const four_options = "QUESTION 1 q\nANSWER w\nOPTION x\nOPTION y\nOPTION z\n"
+
+test "the first list that another option has in another order is refused" {
+  (options, line) = each(
+    ("A or B\nC and D\nD and C\nB or A", 6),
+    ("A and B\nA and B\n@B and @A", 6),
+    ("@B and @A\nA and C\nA and B", 8),
+    ("(C, B) or A\nA, B or C", 7),
+    ("A and B\n“@B” and\u{200b} “@A”!", 6),
+  )
+  text = "{four_options}OPTION {options.replace("\n", "\nOPTION ")}"
+  expect section_of(text.lines()) fails Mistake { line, problem: :unclear_reference }
+}
+
+test "a list may stand beside one with the same order, other words or other letters" {
+  other =
+    each("A and B", "@A and @B", "Both B and A", "B & A", "C and A", "@B and @A²", "and @B @A")
+  expect section_of("{four_options}OPTION A and B\nOPTION {other}".lines()).question_count() == 1
+}
+
+test "a list may have another order in another question" {
+  text = "{four_options}OPTION A and B\n{four_options}OPTION B and A"
+  expect section_of(text.lines()).question_count() == 2
 }

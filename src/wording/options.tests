@@ -1,4 +1,6 @@
 import server/scenarios
+import ../mistake { Mistake }
+import ../samples { section_of }
 import ./trial { animals, try_options }
 
 test "a refused section gets only its REFUSED line" with scenarios {
@@ -20,5 +22,22 @@ test "of two mistakes in a question's options, the same one is always reported" 
     outcome = try_options(animals + lines)
     expect outcome.refusal == refusal
     expect outcome.advice.contains("put spaces around") == lines.contains("と")
+  }
+}
+
+test "a reference must name an option that's there, and mustn't lead back to itself" {
+  expect section_of(["QUESTION 1 q", "ANSWER x", "OPTION @A or @C"]) fails Mistake {
+    line: 3,
+    problem: :no_such_option,
+  }
+
+  expect section_of(["QUESTION 1 q", "ANSWER x", "OPTION not @B"]) fails Mistake {
+    line: 3,
+    problem: :circular_reference,
+  }
+
+  expect section_of(["QUESTION 1 q", "ANSWER x", "OPTION not @C", "OPTION not @B"]) fails Mistake {
+    line: 3,
+    problem: :circular_reference,
   }
 }

@@ -1,5 +1,7 @@
 import server/scenarios
 import ../main { send, send_last, with_server }
+import ../mistake { Mistake }
+import ../samples { section_of }
 import ../scenes/replies { without_advice }
 import ./trial { animals, exam_with, expect_as_written, expect_refused, try_answer, try_options }
 
@@ -108,4 +110,28 @@ test "sheets for an option that's refused are marked once it's LITERAL" with sce
     expect send_last("b", text.replace("ANSWER", "LITERAL ANSWER")).lines()[2]
       == "SCORE version 2 points 1 missed none: Bo"
   })
+}
+
+test "none of the above has to be pinned" {
+  start = "QUESTION 1 q\nANSWER x\n"
+  expect section_of("{start}OPTION None of the Above".lines()) fails Mistake {
+    line: 3,
+    problem: :unpinned_above,
+  }
+
+  expect section_of("{start}LAST OPTION None of the above".lines()).questions()[0].movable == 1
+  expect section_of("{start}LITERAL OPTION The above map".lines()).questions()[0].movable == 2
+}
+
+test "other ways to say all of the above have to be pinned too" {
+  text = each("All of the options above", "None of the preceding", "All of the\u{a0}above")
+  expect section_of(["QUESTION 1 q", "OPTION x", "ANSWER {text}"]) fails Mistake {
+    line: 3,
+    problem: :unpinned_above,
+  }
+}
+
+test "the end of a word isn't taken for the start of the above" {
+  expect section_of(["QUESTION 1 q", "OPTION x", "ANSWER Breathe above water"]).question_count()
+    == 1
 }

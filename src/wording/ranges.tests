@@ -1,4 +1,6 @@
 import server/scenarios
+import ./references
+import ./spellings { named_by, spelled }
 import ./trial { expect_kept, expect_refused, try_answer }
 
 test "a range is refused, with a word, a dash, a tilde or dots" with scenarios {
@@ -48,4 +50,50 @@ test "a range that isn't noticed has its ends rewritten" with scenarios {
   dotted = try_answer("Option A ... option C")
   expect dotted.checks == ["line 7 rewritten: Option A ... option C"]
   expect dotted.answers()[0] == "Option D ... option B"
+}
+
+test "a range is refused even when it's marked" {
+  expect references.read("@A through @C", 5) fails :letter_range
+}
+
+// The options inside a range aren't written, so no new letters at its ends could follow them.
+test "no range is accepted, whichever of its ends are marked" {
+  frame = each("%", "All of %", "Options % are mammals", "@D, and % too")
+  sign = each(" through ", " THRU ", " to ", " through to ", " up to ", "-", " – ", "—", "…", "..")
+  (first, second) = each(("@", "@"), ("@", ""), ("", "@"))
+  for (style, is_small) in [("%", false), ("(%)", true), ("'%'", false)] {
+    from = spelled(0, style.replace("%", "{first}%"), is_small)
+    to = spelled(2, style.replace("%", "{second}%"), is_small)
+    expect named_by(frame.replace("%", from + sign + to)) is none
+  }
+
+  expect named_by("Option @A{sign}option @C") is none
+}
+
+test "marked letters may be joined in other ways" {
+  text = each("@A + @C", "@A/@C", "@A minus @C", "@A is close to @C", "@A. @C", "@A - and not @C")
+  expect named_by(text) == [0, 2]
+}
+
+fn is_refused_as_range(text: Str) -> Bool {
+  _ = references.read(text, 5) catch problem { return problem is :letter_range }
+  false
+}
+
+test "the other signs make a range just where a hyphen does" {
+  sign = each(" till ", " Until ", " up  through ", "~", " − ", "\u{2011}", "\u{ad}", "——", "〜")
+  for frame in ["@A%@C", "@A%C", "(a)%(@c)", "'@A'%'@C' too", "@A%option @C", "@B, A%@Z"] {
+    expect is_refused_as_range(frame.replace("%", "-"))
+    expect is_refused_as_range(frame.replace("%", sign))
+  }
+
+  for frame in ["A%C", "@A%c", "@A%not @C", "@A%> @C", "%@A @C%", "@B, unlike A%C"] {
+    expect not is_refused_as_range(frame.replace("%", "-"))
+    expect not is_refused_as_range(frame.replace("%", sign))
+  }
+}
+
+test "dots that aren't all that's between two letters leave a plain reference as it is" {
+  text = each("Both A and C...", "...A and C", "A... and C", "A. C. Both are true", "A.; C only")
+  expect named_by(text) == [0, 2]
 }
