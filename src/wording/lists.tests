@@ -2,7 +2,9 @@ import server/scenarios
 import ../mistake { Mistake }
 import ../samples { section_of }
 import ./references
-import ./trial { Outcome, animals, expect_refused, try_answer, try_options }
+import ./trial {
+  Outcome, animal_names, animals, expect_refused, letter_of, try_answer, try_options, versions_with,
+}
 
 test "letters aren't sorted across two statements" with scenarios {
   for text in ["The answer is A and B is wrong", "The correct answer is A, B and C are wrong"] {
@@ -116,4 +118,61 @@ test "a list may stand beside one with the same order, other words or other lett
 test "a list may have another order in another question" {
   text = "{four_options}OPTION A and B\n{four_options}OPTION B and A"
   expect section_of(text.lines()).question_count() == 2
+}
+
+// Puts the animals' letters on this version in place of %W, %S and %B.
+fn with_letters(pattern: Str, printed: [Text]) -> Text {
+  var text = Text(pattern)
+  for animal in animal_names {
+    text = text.replace("%{animal[..1]}", "{letter_of(animal, printed)}")
+  }
+
+  text
+}
+
+test "of two statements, each is about the same options on every version" with scenarios {
+  start = each("The answer is", "the right choices ARE", "Correct is option")
+  ending = each("is wrong", "ARE false.", "is not", "only is incorrect", "(is false)")
+  for joint in [" and ", " or ", " & ", ", and ", " but ", "; ", ", "] {
+    for (first, second) in [("%W", "%S"), ("(%B)", "(%W)"), ("%S, %B", "%W"), ("%W", "%B or %S")] {
+      pattern = "{start} {first}{joint}{second} {ending}"
+      plain = versions_with(["OPTION {with_letters(pattern, animal_names)}"])
+      marked = versions_with(["OPTION {with_letters(pattern.replace("%", "@%"), animal_names)}"])
+      expect marked.size == 8
+      expect (plain + marked).all(printed => printed.has(with_letters(pattern, printed)))
+    }
+  }
+}
+
+// What a student makes of an option, who doesn't go by its case, spacing or punctuation.
+fn as_read(option: Str) -> List<Char> {
+  option.lower_ascii().char_list().filter(c => c is 'a'..='z')
+}
+
+// Writes each of the letters in this style, in place of its number.
+fn fill_in(frame: Str, style: Str, letters: Str) -> Text {
+  var text = Text(frame)
+  for at in 0..letters.size {
+    text = text.replace("{at + 1}", style.replace("%", letters[at..at + 1]))
+  }
+
+  text
+}
+
+test "options that name the same animals in different orders are never printed alike"
+    with scenarios {
+  frame = each("1, 2 and 3", "either 1, 2, or 3", "1, 2 & 3 are true", "1 but not 2 or 3")
+  pin = each("", "LAST ")
+  styles = ["%", "@%", "(%)", " '@%' "]
+  for first_style in styles {
+    for second_style in styles {
+      for order in ["ACB", "bac", "CBA", "bca"] {
+        first = "{pin}OPTION {fill_in(frame, first_style, "ABC")}"
+        second = "{pin}OPTION {fill_in(frame.upper_ascii(), second_style, order)}."
+        versions = versions_with([first, "{pin}OPTION Dog", second])
+        expect versions.all(printed => Set.of(printed.map(as_read)).size == printed.size)
+        if first_style.has('@') and second_style.has('@') { expect versions.size == 8 }
+      }
+    }
+  }
 }

@@ -3,7 +3,9 @@ import ../main { send, send_last, with_server }
 import ../mistake { Mistake }
 import ../samples { section_of }
 import ../scenes/replies { without_advice }
-import ./trial { animals, exam_with, expect_as_written, expect_refused, try_answer, try_options }
+import ./trial {
+  animals, exam_with, expect_as_written, expect_refused, try_answer, try_options, versions_with,
+}
 
 test "any way of speaking of the options above or below depends on its place" {
   amount = each("All", "NONE", "Both", "neither", "Any", "Two")
@@ -134,4 +136,24 @@ test "other ways to say all of the above have to be pinned too" {
 test "the end of a word isn't taken for the start of the above" {
   expect section_of(["QUESTION 1 q", "OPTION x", "ANSWER Breathe above water"]).question_count()
     == 1
+}
+
+test "an option that's about all of those above it is never printed above any of them"
+    with scenarios {
+  amount = each("All", "NONE", "both", "Neither", "Either", "(Any)")
+  things = each("three", "animals", "REASONS", "four-legged ones", "bêtes")
+  for phrase in [
+    "% above",
+    "of the % listed Above.",
+    "of the % (see above) are mammals",
+    "of the earlier %",
+    "PREVIOUS %",
+    "of the\u{a0}preceding %",
+    "of the % that came earlier",
+  ] {
+    option = "{amount} {phrase.replace("%", things)}"
+    expect versions_with(["OPTION {option}"]).all(printed => printed[3] == option)
+    expect versions_with(["LAST OPTION {option}"]).map(printed => printed[3])
+      == List.filled(8, option)
+  }
 }

@@ -1,7 +1,7 @@
 import server/scenarios
 import ./references
 import ./spellings { named_by, spelled }
-import ./trial { expect_kept, expect_refused, try_answer }
+import ./trial { animal_names, expect_kept, expect_refused, try_answer, versions_with }
 
 test "a range is refused, with a word, a dash, a tilde or dots" with scenarios {
   for sign in [
@@ -96,4 +96,43 @@ test "the other signs make a range just where a hyphen does" {
 test "dots that aren't all that's between two letters leave a plain reference as it is" {
   text = each("Both A and C...", "...A and C", "A... and C", "A. C. Both are true", "A.; C only")
   expect named_by(text) == [0, 2]
+}
+
+// Words, tildes, minus signs and hyphens, and every character that Unicode calls a dash.
+fn range_signs() -> List<Text> {
+  var signs: List<Text> = ["through", "up through", "Till", "UNTIL", "to", "---", "——", "~~"]
+  signs.extend("~˜˷∼∽～➖˗⁒⁃ーｰ\u{ad}".char_list().map(sign => "{sign}"))
+  dashes = unicode.property_ranges("Dash") else panic("no dashes")
+  for ends in dashes.chunks(2) {
+    for code in ends[0]..=ends[1] {
+      signs.push("{Char.of(u32(code)) else panic("not a character")}")
+    }
+  }
+
+  signs
+}
+
+// Whether the option that begins with "From" runs over the three animals and nothing else.
+fn spans_the_animals(printed: [Text]) -> Bool {
+  range = printed.first_where(option => option.starts_with("From")) else panic("no range")
+  words = unicode.split_where(range, c => c is not 'A'..='Z' | 'a'..='z')
+  [first, last] = words.filter(word => word.size == 1).filter_map(word => "ABCD".find_bytes(word))
+    else return false
+  first < last and printed[first..last + 1].sorted() == animal_names.sorted()
+}
+
+test "a marked range covers the same options on every version" with scenarios {
+  frame = each("From @A % @C", "From (@a) % (@c)", "From option @A % option @C", "From @A % C")
+  for sign in range_signs() {
+    expect versions_with(["OPTION {frame.replace("%", sign)}"]).all(spans_the_animals)
+  }
+}
+
+test "the ends of an unmarked range are never moved" with scenarios {
+  frame = each("All of A%C", "(a)%(c) are correct", "Options A%C", "Not B, but A%C only")
+  for sign in range_signs() + ["..", "...", ". .", ". . . .", "…"] {
+    for option in [frame.replace("%", sign), frame.replace("%", " {sign} ")] {
+      expect versions_with(["OPTION {option}"]).all(printed => printed.has(option))
+    }
+  }
 }

@@ -86,3 +86,18 @@ fn expect_unchanged(outcome: Outcome, answer: Str, checks: [Text]) {
   expect outcome.checks == checks and outcome.keys == "ACDB"
   expect outcome.answers() == List.filled(4, Text(answer))
 }
+
+// The rest is for tests that put together a wording whose meaning is known, and read the papers as
+// a student would. It has to mean on every version what it did where she wrote it, or be refused.
+
+pub const animal_names: List<Text> = ["Whale", "Shark", "Bat"]
+
+// Returns the options on each of eight versions, or no versions if these lines are refused.
+pub fn versions_with(lines: [Text]) -> List<List<Text>> {
+  try_options(animals.replace_first("OPTION", "ANSWER") + lines.join("\n"), versions: 8).versions
+}
+
+// The letter that this animal has on a version.
+pub fn letter_of(animal: Str, printed: [Text]) -> Char {
+  Char(u8('A' + (printed.find_where(option => option == animal) else panic("no {animal}"))))
+}

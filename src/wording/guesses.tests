@@ -1,7 +1,7 @@
 // Sends options that are put together from awkward pieces, and works out the CHECK line that each
 // should get from its characters and its papers alone. It shares no rule with the server's code.
-import ./samples { papers_of }
-import ./session { Session }
+import ../samples { papers_of }
+import ../session { Session }
 
 table Piece    | text: Str {
   capital_a    | "A"
