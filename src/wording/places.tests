@@ -157,3 +157,17 @@ test "an option that's about all of those above it is never printed above any of
       == List.filled(8, option)
   }
 }
+
+test "each of the three rules catches a wording that the other two miss" {
+  for (text, caught) in [
+    ("none of the animals listed above", [true, false, false]),
+    ("two of the above animals", [false, true, false]),
+    ("the abovementioned", [false, true, false]),
+    ("two of the foregoing", [false, false, true]),
+  ] {
+    words = text.words().list()
+    roles = words.map(word => role_of(word))
+    expect [has_amount_and_direction(roles), has_stock_phrase(words), points_at_options(roles)]
+      == caught
+  }
+}
