@@ -1,5 +1,6 @@
 // Marks a class. Nothing was saved when the papers were printed, so they're dealt again.
 import ./class { Class, Sheet }
+import ./dealing
 import ./exam { Exam, Letter, Origin, Points }
 import ./mistake { Mistake }
 import ./paper { Paper }
@@ -24,7 +25,6 @@ pub data Student {
   right: List<Int> = [],  // how many right answers each version would give it
 }
 
-// Only one version is in memory at a time.
 pub fn mark(source: Exam, written: Class) -> Marks fails Mistake {
   rules = Scheme(source, written.corrections)
   versions = source.heading.versions
@@ -35,12 +35,12 @@ pub fn mark(source: Exam, written: Class) -> Marks fails Mistake {
     }
   })
 
-  var marks = Marks { entries, rules }, keys = List<List<Letter>>()
-  while keys.size < versions {
-    dealt = paper.deal(source, keys)
+  var marks = Marks { entries, rules }
+  dealing.each_version(source, turn => {
+    (dealt, receipt) = turn.deal()
     marks.add_version(dealt)
-    keys.push(dealt.key())
-  }
+    receipt
+  })
 
   marks
 }

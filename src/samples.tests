@@ -1,4 +1,5 @@
 // Helpers that several modules' tests share.
+import ./dealing
 import ./exam { Exam, Heading, Section }
 import ./paper { Paper }
 import ./protocol
@@ -29,9 +30,11 @@ pub fn exam_of(sections: [Section], seed: u64 = 1, versions: exam.VersionCount =
 pub fn papers_of(sections: [Section], seed: u64, versions: exam.VersionCount = 4) -> List<Paper> {
   source = exam_of(sections, seed, versions)
   var papers = List<Paper>()
-  for _ in 0..versions {
-    papers.push(paper.deal(source, papers.map(dealt => dealt.key())))
-  }
+  dealing.each_version(source, turn => {
+    (dealt, receipt) = turn.deal()
+    papers.push(dealt)
+    receipt
+  })
 
   papers
 }

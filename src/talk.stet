@@ -6,10 +6,10 @@ import net
 import tasks
 import server/listener
 import ./class { Class }
-import ./exam { Exam, Letter }
+import ./dealing { Receipt, Turn }
+import ./exam { Exam }
 import ./marking
 import ./mistake { Mistake, Problem }
-import ./paper
 import ./printing
 import ./report
 import ./session { Job, Session }
@@ -71,28 +71,20 @@ fn read_line(edit connection: listener.Connection) -> List<u8> {
   }
 }
 
-// Only one version is in memory at a time, and other connections carry on while it's made.
+// Other connections carry on while each version is made.
 fn send_papers(edit connection: listener.Connection, source: Exam) {
-  var keys = List<List<Letter>>()
-  while keys.size < source.heading.versions {
-    invariant every earlier in keys { earlier.size == source.size() }
-
-    (text, key) = next_version(source, keys) else fail listener.EndReason.aborted
+  dealing.each_version(source, turn => {
+    (text, receipt) = cores.compute(() => print_version(turn)) else fail listener.EndReason.aborted
     connection.send(text)
-    keys.push(key)
-  }
+    receipt
+  })
 
   connection.send("DONE\n")
 }
 
-// Returns the version's text and its key, or none if the connection's task is canceled.
-fn next_version(source: Exam, earlier_keys: [List<Letter>]) -> (Text, List<Letter>)? {
-  proved require every key in earlier_keys { key.size == source.size() }
-
-  cores.compute(() => {
-    dealt = paper.deal(source, earlier_keys)
-    (printing.print(dealt), dealt.key())
-  })
+fn print_version(turn: Turn) -> (Text, Receipt) {
+  (dealt, receipt) = turn.deal()
+  (printing.print(dealt), receipt)
 }
 
 // Other connections carry on while the sheets are marked.
