@@ -1,29 +1,8 @@
 // Marks a generated class as a teacher would by hand, from the text of the printed papers. It calls
 // none of the server's code.
+import ./plans { ExamPlan, alphabet, letter_at, points_of }
 
-type Few = Int where 0 <= it <= 4
-type Versions = Int where 1 <= it <= 26
-type Hundredths = Int where 0 <= it <= 100_000
-
-pub data ClassPlan {
-  versions: Versions,
-  seed: u64,
-  first: QuestionPlan,
-  rest: List<QuestionPlan>,
-  sheets: List<SheetPlan>,
-  corrections: List<CorrectionPlan>,
-}
-
-pub data QuestionPlan {
-  starts: Start,
-  worth: Hundredths,
-  extra: Few,
-  answer: u8,
-  pinned: Few,
-  is_last: Bool,
-}
-
-pub type Start = nothing | passage | section
+pub data ClassPlan { exam: ExamPlan, sheets: List<SheetPlan>, corrections: List<CorrectionPlan> }
 
 // A student sits one version and copies the key of another, or of the same, with some slips.
 pub data SheetPlan { sits: u8, copies: u8, slips: List<(u8, Scribble)>, is_small: Bool }
@@ -40,61 +19,24 @@ pub table Scribble | text: Str {
 // It's a DROP if it has no options.
 pub data CorrectionPlan { question: u8, options: List<u8> }
 
-// An option's text is the letter that she wrote it at, so a paper shows where each one went.
-data Written { name: Text, worth: Int, options: List<Text>, credited: List<Text>? }
+// A question of a lettered exam. `credited` is none if it's dropped.
+data Marked { name: Text, worth: Int, options: List<Text>, credited: List<Text>? }
 
 pub data Printed { name: Text, options: List<Text>, key: Text }
 
-const alphabet = "ABCDEFGHIJKLMNOPQRSTUVWXYZ"
+pub fn ClassPlan.exam_text(self) -> Text { @exam.write(:lettered).text }
 
-fn letter_at(index: Int) -> Text { alphabet[index..index + 1] }
-
-fn points_of(hundredths: Int) -> Text {
-  "{hundredths / 100}.{(hundredths % 100).zero_pad(2)}".without_trailing_zeros()
+fn ClassPlan.questions(self) -> List<Marked> {
+  @exam.write(:lettered).questions.map(written => {
+    options = written.asked.options
+    Marked {
+      name: written.asked.text[0],
+      worth: written.worth,
+      options,
+      credited: [options[written.answer]],
+    }
+  })
 }
-
-fn ClassPlan.write(self) -> (Text, List<Written>) {
-  var text = "EXAM {@versions} {@seed} T\nSECTION s\n", questions = List<Written>()
-  var section = 1, number = 0
-
-  // A passage that follows a LAST question has to be all LAST or not at all.
-  var has_last = false, all_last: Bool? = none
-  for plan in [@first] + @rest {
-    if plan.starts is :section and number > 0 {
-      text.add("END SECTION\nSECTION s\n")
-      section += 1
-      number = 0
-      has_last = false
-      all_last = none
-    }
-
-    if plan.starts is :passage {
-      text.add("PASSAGE p\n")
-      if has_last { all_last = plan.is_last }
-    }
-
-    if all_last else plan.is_last {
-      text.add("LAST ")
-      has_last = true
-    }
-
-    number += 1
-    name = "{section}.{number}"
-    options = List.filled_by(2 + plan.extra, at => letter_at(at))
-    answer = options[plan.answer % options.size]
-    text.add("QUESTION {points_of(plan.worth)} {name}\n")
-    for at, option in options {
-      if at >= options.size - plan.pinned { text.add("LAST ") }
-      text.add("LITERAL {if option == answer { "ANSWER" } else { "OPTION" }} {option}\n")
-    }
-
-    questions.push(Written { name, worth: plan.worth, options, credited: [answer] })
-  }
-
-  ("{text}END SECTION\n", questions)
-}
-
-pub fn ClassPlan.exam(self) -> Text { @write().0 }
 
 pub fn read_papers(reply: Str) -> List<List<Printed>> {
   reply.split_text("VERSION ")[1..].map(text => {
@@ -119,7 +61,7 @@ fn Printed.chosen(self, letter: Str) -> Text {
 }
 
 // Returns the points in hundredths, how many are right, and the numbers of those that are missed.
-fn score(paper: [Printed], answers: [Text], questions: [Written]) -> (Int, Int, List<Text>) {
+fn score(paper: [Printed], answers: [Text], questions: [Marked]) -> (Int, Int, List<Text>) {
   var worth = 0, right = 0, missed = List<Text>()
   for at, printed in paper {
     question =
@@ -137,8 +79,8 @@ fn score(paper: [Printed], answers: [Text], questions: [Written]) -> (Int, Int, 
 }
 
 // Returns the CREDIT and DROP lines, and the questions as those leave them.
-fn ClassPlan.correct(self) -> (Text, List<Written>) {
-  var lines = "", questions = @write().1
+fn ClassPlan.correct(self) -> (Text, List<Marked>) {
+  var lines = "", questions = @questions()
   for plan in @corrections {
     edit question = questions[plan.question % questions.size]
     letters = plan.options.map(option => question.options[option % question.options.size])
@@ -184,7 +126,7 @@ pub fn ClassPlan.mark(self, papers: [List<Printed>]) -> (Text, Text) {
   (sheets + corrections, "{reply}CLASS sheets {count} mean {mean} total {total}\nDONE\n")
 }
 
-fn Written.item_line(self, choices: [(Text, Text)]) -> Text {
+fn Marked.item_line(self, choices: [(Text, Text)]) -> Text {
   chosen = choices.filter(choice => choice.0 == @name).map(choice => choice.1)
   verdict = match @credited {
     some(credited) => "right {chosen.count(letter => credited.has(letter))}"

@@ -2,7 +2,8 @@
 import tasks
 import server/scenarios
 import ../main { send, send_last, with_server }
-import ./audit { ExamPlan }
+import ./audit
+import ./plans { ExamPlan }
 import ./replies { keys_in, letters_of, versions_in, without_advice }
 
 const quiz = """
@@ -68,11 +69,11 @@ test "teachers who send at the same time get what each would get alone" with sce
 
 test "any exam's papers keep the rules, and come out the same a second time" (plan: ExamPlan)
     with scenarios {
-  sample = audit.write(plan)
+  sample = plan.write(:worded)
   with_server(() => {
-    reply = send_last("a", sample.text)
-    sample.check(reply)
-    expect send_last("b", sample.text) == reply
+    reply = send_last("a", "{sample.text}FINISH\n")
+    audit.check(sample, reply)
+    expect send_last("b", "{sample.text}FINISH\n") == reply
   })
 }
 
@@ -80,7 +81,7 @@ test "marking any of an exam's options LITERAL leaves its keys as they were" (
   plan: ExamPlan,
   picks: u64,
 ) with scenarios {
-  text = audit.write(plan).text
+  text = plan.write(:worded).text + "FINISH\n"
   var literal = ""
   for at, line in text.lines() {
     is_option = ["OPTION ", "ANSWER "].any(word => line.trim_prefix("LAST ").starts_with(word))

@@ -1,9 +1,9 @@
 // Marking a class's answer sheets, on the running server.
 import server/scenarios
 import ../main { send, send_last, with_server }
-import ./audit { ExamPlan }
 import ./by_hand { ClassPlan }
 import ./golden { example_exam, example_reply }
+import ./plans { ExamPlan }
 import ./replies { keys_in, letters_of, receipts_in, versions_in, without_advice }
 
 const example_class: [u8] = embed "../../examples/class.txt"
@@ -189,34 +189,33 @@ test "a doubt needs more than half of the questions that count, and follows CRED
 test "any class gets the marks that it would by hand, from the printed papers" (plan: ClassPlan)
     with scenarios {
   with_server(() => {
-    printed = send_last("a", "{plan.exam()}FINISH\n")
+    printed = send_last("a", "{plan.exam_text()}FINISH\n")
     (lines, marks) = plan.mark(by_hand.read_papers(printed))
-    expect send_last("b", "{plan.exam()}{lines}MARK\n") == "{receipts_in(printed)}{marks}"
+    expect send_last("b", "{plan.exam_text()}{lines}MARK\n") == "{receipts_in(printed)}{marks}"
   })
 }
 
 test "students who chose the same options get the same points" (plan: ClassPlan, picks: List<u8>)
     with scenarios {
   with_server(() => {
-    papers = by_hand.read_papers(send_last("a", "{plan.exam()}FINISH\n"))
-    reply = send_last("b", "{plan.exam()}{plan.like_minded(papers, picks)}MARK\n")
+    papers = by_hand.read_papers(send_last("a", "{plan.exam_text()}FINISH\n"))
+    reply = send_last("b", "{plan.exam_text()}{plan.like_minded(papers, picks)}MARK\n")
     scores = reply.lines().filter(line => line.starts_with("SCORE "))
-    expect scores.size == plan.versions
+    expect scores.size == plan.exam.versions
     expect Set.of(scores.map(line => Text(line.words().list()[4]))).size == 1
   })
 }
 
 test "a copy of any exam's printed key misses nothing" (plan: ExamPlan) with scenarios {
-  text = audit.write(plan).text
+  text = plan.write(:worded).text
   with_server(() => {
     var sheets = "", scores = ""
-    for index, printed in versions_in(send_last("a", text)) {
+    for index, printed in versions_in(send_last("a", "{text}FINISH\n")) {
       total = printed.split_text("\nTOTAL ")[1].cut('\n').0
       sheets.add("SHEET {index + 1} {letters_of(keys_in(printed))} Al\n")
       scores.add("SCORE version {index + 1} points {total} missed none: Al\n")
     }
 
-    expect send_last("b", text.replace("FINISH\n", "{sheets}MARK\n"))
-      .contains("\n{scores}ITEM 1.1 ")
+    expect send_last("b", "{text}{sheets}MARK\n").contains("\n{scores}ITEM 1.1 ")
   })
 }
