@@ -1,15 +1,12 @@
 // Builds a section from its lines, or finds a mistake in them.
 import ./exam { Group, Guess, Letter, Question, Section, Wording }
 import ./mistake { Mistake, Problem }
-import ./protocol { Content, WrittenOption }
-import ./wording/lists
-import ./wording/places
+import ./protocol { Content }
+import ./wording/options { OptionLine, is_wording_from, read_wordings }
 import ./wording/plain
 import ./wording/references
 
 pub data Line { number: Int, content: Content }
-
-data OptionLine { number: Int, option: WrittenOption }
 
 // An option that the teacher should look at, with its text as she wrote it.
 pub data Check { line: Int, guess: Guess, text: Text }
@@ -110,7 +107,7 @@ fn Reader.group(edit self) -> Group {
     else return Group { passage: none, questions: [@question(Set())] }
   @rest = @rest[1..]
   passage = @continued(first)
-  labels = labels_of(passage)
+  labels = plain.labels_in(passage)
 
   spec below = @rest
   var questions = List<Question>()
@@ -161,7 +158,7 @@ fn Reader.question(edit self, passage_labels: Set<Text>) -> Question {
     number: @question_count,
     text,
     points,
-    options: read_wordings(options, passage_labels.union(labels_of(text))),
+    options: read_wordings(options, passage_labels.union(plain.labels_in(text))),
     answer: Letter(answer),
     movable: options.find_where(written => written.option.is_last) else options.size,
     is_last,
@@ -207,61 +204,6 @@ fn Reader.options(edit self) -> List<OptionLine> {
   }
 
   options
-}
-
-fn labels_of(lines: [Text]) -> Set<Text> {
-  var labels = Set<Text>()
-  for line in lines { labels.extend(plain.labels_in(line)) }
-  labels
-}
-
-// `labels` has the letters that the question's text and passage use for things of their own.
-fn read_wordings(options: [OptionLine], take labels: Set<Text>) -> List<Wording> {
-  claim if succeeds {
-    result.size == options.size
-      and every at, wording in result { is_wording_from(wording, options[at].option) }
-  }
-
-  claim if succeeds { exam.keeps_orders(result) }
-
-  for OptionLine { option, .. } in options {
-    text = option.text
-    labels.extend(
-      if option.is_literal { plain.labels_in(text) } else { plain.labels_in_option(text) }
-    )
-  }
-
-  wordings = options.map(written => {
-    read_wording(written.option, options.size, labels) catch problem {
-      fail Mistake { line: written.number, problem }
-    }
-  })
-
-  for index, wording in wordings {
-    line = options[index].number
-    for letter in wording.letters {
-      named = wordings.get(letter) else fail Mistake { line, problem: :no_such_option }
-
-      // Any circle of references has a step that doesn't go backward.
-      if letter >= index and not named.letters.is_empty() {
-        fail Mistake { line, problem: :circular_reference }
-      }
-    }
-  }
-
-  if lists.find_ordered_list(wordings) is some(index) {
-    fail Mistake { line: options[index].number, problem: :unclear_reference }
-  }
-
-  wordings
-}
-
-fn read_wording(option: WrittenOption, option_count: Size, labels: Set<Text>) -> Wording {
-  claim if succeeds { is_wording_from(result, option) }
-
-  if option.is_literal { return Wording { texts: [option.text] } }
-  if not option.is_last and places.depends_on_place(option.text) { fail Problem.unpinned_above }
-  references.read(option.text, option_count, labels)
 }
 
 // What follows says what it means to have read some lines rightly, and never runs.
@@ -312,14 +254,6 @@ spec fn is_question_from(question: Question, lines: [Line]) -> Bool {
         and written.is_last == (letter >= question.movable)
         and is_wording_from(wording, written)
     }
-}
-
-// An option keeps its words and the letters that it names, and a LITERAL one names none. If it
-// names a letter that has no @, that's noted.
-spec fn is_wording_from(wording: Wording, written: WrittenOption) -> Bool {
-  references.is_cut_from(wording, written.text)
-    and (wording.letters.is_empty() or not written.is_literal)
-    and (references.is_cut_at_marks(wording, written.text) or wording.guess == :rewritten)
 }
 
 // A paper can only change the letters that were cut out of an option. Either she put an @ before

@@ -53,7 +53,7 @@ internal fn has_verb_at_each_end(tokens: [Token]) -> Bool {
 
 // Finds the first of a question's options whose letters would be sorted, although their order is
 // all that tells it from another, as with "A and B" and "(b) and (a)".
-pub fn find_ordered_list(options: [Wording]) -> Size? {
+internal fn find_ordered_list(options: [Wording]) -> Size? {
   claim if result is some(at) { at < options.size } else { exam.keeps_orders(options) }
 
   if not options.any(option => option.is_list) { return none }

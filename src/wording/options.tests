@@ -1,5 +1,4 @@
 import server/scenarios
-import ../mistake { Mistake }
 import ../samples { section_of }
 import ./trial { animals, try_options }
 

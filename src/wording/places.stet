@@ -32,7 +32,7 @@ table role_of(word: Str) -> Role {
   else                                => :other
 }
 
-pub fn depends_on_place(text: Str) -> Bool {
+internal fn depends_on_place(text: Str) -> Bool {
   lower = text.lower_ascii()
   words = unicode.split_where(lower, c => not is_in_word(c)).filter(word => not word.is_empty())
   roles = words.map(word => role_of(word))

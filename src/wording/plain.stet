@@ -1,5 +1,6 @@
 // Recognizes a plain reference: an option such as "both A and C", which does nothing but name other
 // options. Its letters are rewritten although they have no @.
+import ../protocol { WrittenOption }
 import ./at_signs { is_marked }
 import ./tokens { Role, Token, tokenize }
 
@@ -30,12 +31,17 @@ internal fn is_doubtful(tokens: [Token], labels: Set<Text>) -> Bool {
 }
 
 // A label is a letter that a question uses for a thing of its own, as in "points A and B".
-pub fn labels_in(text: Str) -> List<Text> { labels_among(tokenize(text), text) }
+pub fn labels_in(lines: [Text]) -> Set<Text> {
+  var labels = Set<Text>()
+  for line in lines { labels.extend(labels_among(tokenize(line), line)) }
+  labels
+}
 
-// The same for an option, whose letters aren't labels if it reads as a plain reference.
-pub fn labels_in_option(text: Str) -> List<Text> {
-  tokens = tokenize(text)
-  if has_plain_words(tokens) { [] } else { labels_among(tokens, text) }
+// An option's letters are labels too, unless it reads as a plain reference.
+internal fn labels_in_option(option: WrittenOption) -> List<Text> {
+  tokens = tokenize(option.text)
+  if not option.is_literal and has_plain_words(tokens) { return [] }
+  labels_among(tokens, option.text)
 }
 
 fn labels_among(tokens: [Token], text: Str) -> List<Text> {

@@ -1,7 +1,7 @@
 // Finds the letters in an option's text that name other options. A wrong guess either way would
 // spoil the key, so a doubtful option is refused until the teacher marks it, and any other guess is
 // noted for her to check. Each rule has a module in this folder, and this one applies them.
-import ../exam { Guess, Letter, Wording }
+import ../exam { Letter, Wording }
 import ../mistake { Problem }
 import ./at_signs { is_marked }
 import ./doubts
@@ -15,7 +15,8 @@ import ./tokens { Token, is_byte_for, tokenize }
 // an option has references only if it says nothing else, as in "both A and C". `labels` has the
 // letters that the question uses for other things. Of two mistakes, the one that's looked for first
 // is reported.
-pub fn read(text: Str, option_count: Size, labels: Set<Text> = Set()) -> Wording fails Problem {
+internal fn read(text: Str, option_count: Size, labels: Set<Text> = Set()) -> Wording
+    fails Problem {
   claim if succeeds { is_cut_from(result, text) }
   claim if succeeds { is_cut_at_marks(result, text) or result.guess == :rewritten }
 
