@@ -1,15 +1,11 @@
 // Builds a section from its lines, or finds a mistake in them.
-import ./exam { Group, Guess, Letter, Question, Section, Wording }
+import ./exam { Group, Letter, Question, Section, Wording }
 import ./mistake { Mistake, Problem }
 import ./protocol { Content }
 import ./wording/options { OptionLine, is_wording_from, read_wordings }
 import ./wording/plain
-import ./wording/references
 
 pub data Line { number: Int, content: Content }
-
-// An option that the teacher should look at, with its text as she wrote it.
-pub data Check { line: Int, guess: Guess, text: Text }
 
 type Reader { rest: [Line], question_count: Size = 0 }
 
@@ -61,30 +57,6 @@ pub fn read_section(title: Str, line: Int, lines: [Line]) -> Section fails Mista
   }
 
   Section { title, groups }
-}
-
-// Returns the guesses that were made in reading this section from these lines, in their order.
-pub fn checks_in(section: Section, lines: [Line]) -> List<Check> {
-  proved require are_groups_from(section.groups, lines)
-  claim reports_rewriting(result, section, lines)
-
-  proof wordings_of_groups(section.groups, lines)
-  options = lines.filter_map(line => line.as_option())
-  wordings = section.questions().flat_map(question => question.options)
-  var checks = List<Check>()
-  for at, wording in wordings {
-    invariant every done in 0..at { is_reported(checks, wordings[done], options[done]) }
-
-    guess = wording.guess else continue
-    checks.push(Check { line: options[at].number, guess, text: options[at].option.text })
-  }
-
-  checks
-}
-
-fn Line.as_option(self) -> OptionLine? {
-  :option(option) = @content else return none
-  OptionLine { number: @number, option }
 }
 
 // A passage takes the questions up to END PASSAGE, the next passage or the end of the section.
@@ -220,7 +192,7 @@ pub spec fn are_groups_from(groups: [Group], lines: [Line]) -> Bool {
 }
 
 // The lines are one question, or else a passage, its questions and perhaps an END PASSAGE.
-spec fn is_group_from(group: Group, lines: [Line]) -> Bool {
+pub spec fn is_group_from(group: Group, lines: [Line]) -> Bool {
   passage = group.passage
     else return group.questions.size == 1 and is_question_from(group.questions[0], lines)
   end = group_size(group)
@@ -231,7 +203,7 @@ spec fn is_group_from(group: Group, lines: [Line]) -> Bool {
     and are_questions_from(group.questions, lines[passage.size..end])
 }
 
-spec fn are_questions_from(questions: [Question], lines: [Line]) -> Bool {
+pub spec fn are_questions_from(questions: [Question], lines: [Line]) -> Bool {
   last = questions.last() else return lines.is_empty()
   start = lines.size - question_size(last)
   start >= 0
@@ -242,7 +214,7 @@ spec fn are_questions_from(questions: [Question], lines: [Line]) -> Bool {
 // The lines are exactly this question: its points, its text and any LAST, and then each of its
 // options in order. Its answer is the one option marked ANSWER, and it pins the options marked LAST
 // and no others. Sorting letters can't make two of its options alike.
-spec fn is_question_from(question: Question, lines: [Line]) -> Bool {
+pub spec fn is_question_from(question: Question, lines: [Line]) -> Bool {
   lines.size == question_size(question)
     and question.text.size > 0
     and exam.keeps_orders(question.options)
@@ -256,44 +228,11 @@ spec fn is_question_from(question: Question, lines: [Line]) -> Bool {
     }
 }
 
-// A paper can only change the letters that were cut out of an option. Either she put an @ before
-// each of those, or there's a check with the option's own line number and text.
-pub spec fn reports_rewriting(checks: [Check], section: Section, lines: [Line]) -> Bool {
-  wordings = wordings_in(section.groups)
-  are_wordings_from(wordings, options_among(lines))
-    and every at, written in options_among(lines) { is_reported(checks, wordings[at], written) }
-}
-
-spec fn is_reported(checks: [Check], wording: Wording, written: OptionLine) -> Bool {
-  references.is_cut_at_marks(wording, written.option.text)
-    or checks.has(Check { line: written.number, guess: :rewritten, text: written.option.text })
-}
-
-spec fn are_wordings_from(wordings: [Wording], options: [OptionLine]) -> Bool {
-  wordings.size == options.size
-    and every at, wording in wordings { is_wording_from(wording, options[at].option) }
-}
-
-spec fn wordings_in(groups: [Group]) -> [Wording] {
-  groups.flat_map(group => group.questions).flat_map(question => question.options)
-}
-
-// This doesn't call as_option, so that a slip there can't change the claim too.
-spec fn options_among(lines: [Line]) -> [OptionLine] {
-  lines.filter_map(line => {
-    if line.content is :option(option) {
-      some(OptionLine { number: line.number, option })
-    } else {
-      none
-    }
-  })
-}
-
 spec fn is_passage_open(groups: [Group], lines: [Line]) -> Bool {
   groups.last() is some(last) and last.passage is not none and not has_end_passage(lines)
 }
 
-spec fn has_end_passage(lines: [Line]) -> Bool {
+pub spec fn has_end_passage(lines: [Line]) -> Bool {
   lines.last() is some(Line { content: :end_passage, .. })
 }
 
@@ -305,11 +244,11 @@ spec fn is_numbered(questions: [Question], after: Int) -> Bool {
 }
 
 // These count lines, apart from END PASSAGE.
-spec fn group_size(group: Group) -> Int {
+pub spec fn group_size(group: Group) -> Int {
   (group.passage?.size else 0) + group.questions.sum(question => question_size(question))
 }
 
-spec fn question_size(question: Question) -> Int { question.text.size + question.options.size }
+pub spec fn question_size(question: Question) -> Int { question.text.size + question.options.size }
 
 spec fn has_pinned_last(options: [OptionLine]) -> Bool {
   every later in 0..options.size {
@@ -321,49 +260,3 @@ spec fn has_pinned_last(options: [OptionLine]) -> Bool {
 
 // The lines that come before `rest`.
 spec fn taken(lines: [Line], rest: [Line]) -> [Line] { lines[..max(lines.size - rest.size, 0)] }
-
-// These lemmas show that a section's wordings line up with its option lines.
-
-proof fn wordings_of_groups(groups: [Group], lines: [Line]) {
-  require are_groups_from(groups, lines)
-  claim are_wordings_from(wordings_in(groups), options_among(lines))
-
-  last = groups.last() else return
-  start = lines.size - group_size(last) - if has_end_passage(lines) { 1 } else { 0 }
-  wordings_of_groups(groups[..groups.size - 1], lines[..start])
-  wordings_of_group(last, lines[start..])
-}
-
-proof fn wordings_of_group(group: Group, lines: [Line]) {
-  require is_group_from(group, lines)
-  claim are_wordings_from(
-    group.questions.flat_map(question => question.options),
-    options_among(lines),
-  )
-
-  passage = group.passage else return wordings_of_question(group.questions[0], lines)
-  end = group_size(group)
-  wordings_of_questions(group.questions, lines[passage.size..end])
-}
-
-proof fn wordings_of_questions(questions: [Question], lines: [Line]) {
-  require are_questions_from(questions, lines)
-  claim are_wordings_from(questions.flat_map(question => question.options), options_among(lines))
-
-  last = questions.last() else return
-  start = lines.size - question_size(last)
-  wordings_of_questions(questions[..questions.size - 1], lines[..start])
-  wordings_of_question(last, lines[start..])
-}
-
-proof fn wordings_of_question(question: Question, lines: [Line]) {
-  require is_question_from(question, lines)
-  claim are_wordings_from(question.options, options_among(lines))
-
-  split_options(lines, question.text.size)
-}
-
-proof fn split_options(lines: [Line], at: Int) {
-  require 0 <= at <= lines.size
-  claim options_among(lines) == options_among(lines[..at]) + options_among(lines[at..])
-}

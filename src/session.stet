@@ -1,5 +1,6 @@
 // Collects an exam as its lines arrive. A mistake inside a section refuses just that section. Any
 // other mistake ends the session, since it's no longer clear what the next lines would mean.
+import ./checks { Check, checks_in, reports_rewriting }
 import ./class { Class, CorrectionLine, SheetLine }
 import ./exam { Exam, Heading, Section }
 import ./mistake { Mistake, Problem }
@@ -68,8 +69,8 @@ pub fn Session.receive(edit self, bytes: [u8]) -> Response fails Mistake {
       and protocol.parse(bytes) returns some(:end_section)
       and old @open is some(open)
       and @sections[open.index] is some(section) {
-    checks = reading.checks_in(section, open.lines)
-    reading.reports_rewriting(checks, section, open.lines)
+    checks = checks_in(section, open.lines)
+    reports_rewriting(checks, section, open.lines)
       and result is :reply(text)
       and text.bytes.starts_with(check_lines(open.index + 1, checks))
   }
@@ -175,7 +176,7 @@ fn Session.end_section(edit self) -> Text {
   number = open.index + 1
   section = open.read() catch found { return "REFUSED section {number} {found.describe()}\n" }
   var reply = ""
-  checks = reading.checks_in(section, open.lines)
+  checks = checks_in(section, open.lines)
   for at, check in checks {
     invariant reply.bytes == check_lines(number, checks[..at])
 
@@ -255,7 +256,7 @@ spec fn has_collected(was: Class, now: Class, number: Int, command: Command?) ->
   }
 }
 
-spec fn check_lines(section: Int, checks: [reading.Check]) -> [u8] {
+spec fn check_lines(section: Int, checks: [Check]) -> [u8] {
   last = checks.last() else return []
   check_lines(section, checks[..checks.size - 1])
     + "CHECK section {section} line {last.line} {last.guess.name}: {last.text}\n".bytes
