@@ -24,23 +24,6 @@ pub data Wording {
   guess: Guess? = none,
 } where texts.size == letters.size + 1
 
-pub fn Wording.with_letters(self, letters: [Letter]) -> Text {
-  require letters.size == @letters.size
-  claim result.bytes == woven(@texts, letters)
-
-  var text = @texts[0]
-  for index, letter in letters { text.add("{format_letter(letter)}{@texts[index + 1]}") }
-
-  text
-}
-
-// The texts, with the next letter between each two.
-pub spec fn woven(texts: [Text], letters: [Letter]) -> [u8] {
-  last = texts.last() else return []
-  letter = letters.last() else return last.bytes
-  woven(texts[..texts.size - 1], letters[..letters.size - 1]) + capital(letter) + last.bytes
-}
-
 // Whether only the order of their letters tells these apart, as with "A and B" and "B and A".
 pub spec fn differ_in_order(first: Wording, second: Wording) -> Bool {
   first.texts == second.texts
@@ -54,13 +37,6 @@ pub spec fn keeps_orders(options: [Wording]) -> Bool {
     every second in options { not (differ_in_order(first, second) and first.is_list) }
   }
 }
-
-pub spec fn capital(letter: Int) -> [u8] {
-  if 0 <= letter < 26 { ["ABCDEFGHIJKLMNOPQRSTUVWXYZ".bytes[letter]] } else { [] }
-}
-
-// Whether the character is this letter, capital or small.
-pub spec fn is_written(byte: u8, letter: Int) -> Bool { [byte.upper_ascii()] == capital(letter) }
 
 pub data Question {
   number: Size,      // its place in the section as she wrote it, from 1
@@ -206,35 +182,6 @@ pub fn Exam.questions(self) -> List<(Origin, Question)> {
 }
 
 pub fn Exam.question_count(self) -> Int { @sections.sum(section => section.question_count()) }
-
-pub fn format_points(points: Points) -> Text { points.text().without_trailing_zeros() }
-
-pub fn format_letter(letter: Letter) -> Char {
-  claim "{result}".bytes == capital(letter)
-
-  Char(u8('A' + letter))
-}
-
-// Reads a capital or a small letter.
-pub fn parse_letter(byte: u8) -> Letter? {
-  claim every letter in 0..max_options { (result == letter) == is_written(byte, letter) }
-
-  match byte {
-    'A'..='Z' => Letter(byte - 'A')
-    'a'..='z' => Letter(byte - 'a')
-    else => none
-  }
-}
-
-// The same words with other letters in them make another text.
-pub proof fn woven_apart(texts: [Text], first: [Letter], second: [Letter]) {
-  require texts.size == first.size + 1, first.size == second.size
-  claim first == second or woven(texts, first) != woven(texts, second)
-
-  if first.is_empty() { return }
-  before = first.size - 1
-  woven_apart(texts[..before + 1], first[..before], second[..before])
-}
 
 // In these lemmas, `in_order` is `written` with each group's questions shuffled, and `shuffled` is
 // those groups in a new order.

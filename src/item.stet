@@ -4,6 +4,7 @@ must only panic explicitly
 
 import random
 import ./exam { Letter, Question, Wording }
+import ./notation
 
 pub type Item {
   pub readonly question: Question,
@@ -41,7 +42,7 @@ pub fn Item.new(question: Question, key: Letter, edit rng: random.Rng) -> Item {
 pub spec fn Item.option_text(self, letter: Int) -> [u8] {
   if not (0 <= letter < @order.size) { return [] }
   wording = @question.options[@order[letter]]
-  exam.woven(wording.texts, @letters_for(wording))
+  notation.woven(wording.texts, @letters_for(wording))
 }
 
 spec fn Item.letters_for(self, wording: Wording) -> [Letter] {
@@ -63,7 +64,7 @@ pub proof fn Item.tells_orders_apart(self, first: Letter, second: Letter) {
 
   // Neither is sorted, so their new letters differ as their old ones did.
   prove not one.is_list and not other.is_list
-  exam.woven_apart(one.texts, @letters_named_by(first), @letters_named_by(second))
+  notation.woven_apart(one.texts, @letters_named_by(first), @letters_named_by(second))
 }
 
 // Returns the option that's printed at this letter.
@@ -71,7 +72,7 @@ pub fn Item.option(self, letter: Letter) -> Text {
   require letter < @order.size
   claim result.bytes == @option_text(letter)
 
-  @question.options[@order[letter]].with_letters(@letters_named_by(letter))
+  notation.format_option(@question.options[@order[letter]], @letters_named_by(letter))
 }
 
 // Returns this paper's letters for the options that the one at `letter` names.
@@ -94,11 +95,14 @@ fn Item.letters_named_by(self, letter: Letter) -> List<Letter> {
 // Returns the teacher's letter for the option that a student chose by writing this character, or
 // none if it's a blank or a letter that the question doesn't have.
 pub fn Item.chosen_by(self, answer: u8) -> Letter? {
-  claim every letter, written in @order { (result == written) == exam.is_written(answer, letter) }
-  claim if result is some(written) { @order.has(written) }
-  claim (result == @question.answer) == exam.is_written(answer, @key)
+  claim every letter, written in @order {
+    (result == written) == notation.is_written(answer, letter)
+  }
 
-  letter = try exam.parse_letter(answer)
+  claim if result is some(written) { @order.has(written) }
+  claim (result == @question.answer) == notation.is_written(answer, @key)
+
+  letter = try notation.parse_letter(answer)
   prove every other, written in @order { (@order.get(letter) == written) == (other == letter) } by {
     one_place(@order, letter, other)
   }

@@ -1,6 +1,6 @@
 // Writes a paper as the lines that the teacher gets back.
-import ./exam { capital, format_letter, format_points }
 import ./item { Item }
+import ./notation { capital, format_letter, format_points }
 import ./paper { Block, Paper, Part, items_in }
 
 // A question and its line of the key are written together, so they can't get different numbers.

@@ -1,4 +1,5 @@
 import ./samples { papers_of, section_of }
+import ./exam
 
 test "a passage is printed once, right before its questions, with their numbers" {
   options = "ANSWER x\nOPTION y\n"

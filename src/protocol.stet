@@ -2,6 +2,7 @@
 import ./class { Correction, Ruling, WrittenSheet }
 import ./exam { Heading, Letter, Origin, Points, VersionCount }
 import ./mistake { Problem }
+import ./notation
 
 const max_points: Points = 1000
 const blanks = ascii_set(" \t")
@@ -122,7 +123,7 @@ fn parse_credited(text: Str) -> Ruling? {
   var letters = List<Letter>()
   for word in text.words() {
     [byte] = word.bytes else return none
-    letters.push_unique(try exam.parse_letter(byte))
+    letters.push_unique(try notation.parse_letter(byte))
   }
 
   if letters.is_empty() { none } else { :credit(letters) }

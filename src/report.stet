@@ -1,6 +1,7 @@
 // Writes a class's marks as the lines that the teacher gets back.
-import ./exam { Exam, Letter, Origin, Question, format_letter, format_points }
+import ./exam { Exam, Letter, Origin, Question }
 import ./marking { Marks, Student }
+import ./notation { format_letter, format_points }
 
 pub fn print(source: Exam, marks: Marks) -> Text {
   counted = marks.rules.counted(source)

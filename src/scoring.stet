@@ -1,7 +1,8 @@
 // Scores one student's answers against one paper.
 import ./class { Ruling }
-import ./exam { Exam, Letter, Origin, Points, Question, is_written }
+import ./exam { Exam, Letter, Origin, Points, Question }
 import ./item { Item }
+import ./notation { is_written }
 import ./paper { Block, Paper, Part, are_versions_of, questions_in }
 import ./scheme { Scheme }
 

@@ -1,3 +1,4 @@
+import ./notation
 import ./samples { exam_of, papers_of, plain_section, section_of }
 
 fn uncorrected(dealt: Paper) -> Stencil { Stencil(dealt, Scheme(exam_of([]), [])) }
@@ -9,7 +10,7 @@ fn Stencil.outcome(self, answers: Str) -> (Points, List<Int>) {
 }
 
 fn answers_from_key(dealt: Paper) -> Text {
-  dealt.key().map(letter => "{exam.format_letter(letter)}").join("")
+  dealt.key().map(letter => "{notation.format_letter(letter)}").join("")
 }
 
 test "a copy of the key gets every point, in capitals or not" (seed: u64) {

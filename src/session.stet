@@ -4,6 +4,7 @@ import ./checks { Check, checks_in, reports_rewriting }
 import ./class { Class, CorrectionLine, SheetLine }
 import ./exam { Exam, Heading, Section }
 import ./mistake { Mistake, Problem }
+import ./notation
 import ./protocol { Command }
 import ./reading
 
@@ -183,7 +184,7 @@ fn Session.end_section(edit self) -> Text {
     reply.add("CHECK section {number} line {check.line} {check.guess.name}: {check.text}\n")
   }
 
-  points = exam.format_points(section.points())
+  points = notation.format_points(section.points())
   reply.add("OK section {number} questions {section.question_count()} points {points}\n")
   @sections[open.index] = section
   reply

@@ -4,7 +4,7 @@
 // - Otherwise, beside an accent or another script, there's no telling, since many languages put no
 //   space between words. So "@Aと@Cの両方" and "josé@b.com" are crowded, and are refused.
 import unicode
-import ../exam
+import ../notation
 import ./tokens { Token, is_accent, is_in_word }
 
 // Only the side before the @ needs a look, since a letter that begins a word isn't cut from it.
@@ -17,7 +17,7 @@ internal fn is_marked(token: Token, text: Str) -> Bool {
 internal fn has_crowded_mark(text: Str, option_count: Size) -> Bool {
   for at in 1..text.size {
     if text[at - 1] != '@' { continue }
-    letter = exam.parse_letter(text[at]) else continue
+    letter = notation.parse_letter(text[at]) else continue
     if letter < option_count and is_crowded(text[..at - 1], text[at + 1..]) { return true }
   }
 

@@ -1,12 +1,13 @@
 // Helpers for sweeping through many spellings of a reference, in a question of five options. They
 // call the reader itself, which is quicker than trial.tests and shows the letters that it took.
 import ../exam { Letter }
+import ../notation
 import ./references
 
 // Shows each letter that was taken as a reference as a Z.
 pub fn found_in(text: Str) -> Text {
   wording = references.read(text, 5)
-  wording.with_letters(wording.letters.map(_ => Letter(25)))
+  notation.format_option(wording, wording.letters.map(_ => Letter(25)))
 }
 
 // The letters that an option is taken to name, or none if it's refused.
@@ -30,6 +31,6 @@ pub const styles: List<Text> = [
 ]
 
 pub fn spelled(letter: Letter, style: Str, is_small: Bool) -> Text {
-  capital = "{exam.format_letter(letter)}"
+  capital = "{notation.format_letter(letter)}"
   style.replace("%", if is_small { capital.lower_ascii() } else { capital })
 }

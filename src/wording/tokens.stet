@@ -1,6 +1,7 @@
 // Splits an option's text into words and signs, and says what part each could play in a reference.
 import unicode
 import ../exam { Letter }
+import ../notation
 import ./ranges
 
 // A word, or one character of punctuation. `at` is its offset in bytes.
@@ -59,7 +60,10 @@ internal fn tokenize(text: Str) -> List<Token> {
 fn role_of(piece: Str) -> Role {
   claim if result is :letter(letter) { piece.size == 1 and is_byte_for(letter, piece.bytes[0]) }
 
-  if piece.bytes is [byte] and exam.parse_letter(byte) is some(letter) { return :letter(letter) }
+  if piece.bytes is [byte] and notation.parse_letter(byte) is some(letter) {
+    return :letter(letter)
+  }
+
   if piece.chars.all(unicode.is_default_ignorable) { return :wrapper }
   role_of_word(piece.lower_ascii())
 }
