@@ -1,5 +1,4 @@
 // An exam as the teacher wrote it.
-import random
 
 pub const max_options = 26  // one for each letter
 pub const max_versions = 26
@@ -23,20 +22,6 @@ pub data Wording {
   is_list: Bool = false,  // whether it means the same with its letters in any order
   guess: Guess? = none,
 } where texts.size == letters.size + 1
-
-// Whether only the order of their letters tells these apart, as with "A and B" and "B and A".
-pub spec fn differ_in_order(first: Wording, second: Wording) -> Bool {
-  first.texts == second.texts
-    and first.letters != second.letters
-    and is_permutation(first.letters, second.letters)
-}
-
-// Whether no option will have its letters sorted when their order tells it from another.
-pub spec fn keeps_orders(options: [Wording]) -> Bool {
-  every first in options {
-    every second in options { not (differ_in_order(first, second) and first.is_list) }
-  }
-}
 
 pub data Question {
   number: Size,      // its place in the section as she wrote it, from 1
@@ -76,6 +61,34 @@ pub data Exam { heading: Heading, sections: List<Section> }
 
 // Where she wrote a question, as a KEY line names it. Both numbers are from 1.
 pub data Origin { section: Int, number: Int }
+
+pub fn Section.questions(self) -> List<Question> {
+  claim result.size == @size()
+
+  @groups.flat_map(group => group.questions)
+}
+
+pub fn Section.question_count(self) -> Int { @groups.sum(group => group.questions.size) }
+
+pub fn Section.points(self) -> Points {
+  @groups.sum(group => group.questions.sum(question => question.points))
+}
+
+// These are in the order that she wrote them.
+pub fn Exam.questions(self) -> List<(Origin, Question)> {
+  var questions = List<(Origin, Question)>()
+  for index, section in @sections {
+    for question in take section.questions() {
+      questions.push((Origin { section: index + 1, number: question.number }, question))
+    }
+  }
+
+  questions
+}
+
+pub fn Exam.question_count(self) -> Int { @sections.sum(section => section.question_count()) }
+
+// What follows gives the terms that claims about an exam use, and never runs.
 
 // These count questions.
 pub spec fn Exam.size(self) -> Int { @sections.sum(section => section.size()) }
@@ -118,117 +131,18 @@ pub spec fn can_end_in_order(groups: [Group]) -> Bool {
     and (last_in(earlier).is_empty() or marked.is_empty() or marked == last.questions)
 }
 
-// A group that has a LAST question goes to the end as a whole, so that a passage keeps its
-// questions.
-pub fn Section.shuffled(self, edit rng: random.Rng) -> Section {
-  claim result.title == @title and result.worth() == @worth() and result.size() == @size()
-  claim every question: Question { result.copies_of(question) == @copies_of(question) }
-  claim every group in result.groups { @has_group(group.passage, group.questions) }
-  claim if can_end_in_order(@groups) {
-    has_ending(result.groups.flat_map(group => group.questions), last_in(@groups))
-  }
-
-  var groups = List<Group>()
-  for group in @groups { groups.push(group.shuffled(edit rng)) }
-
-  spec in_order = groups
-  ending = groups.filter(group => group.has_last())
-  groups.retain(group => not group.has_last())
-  rng.shuffle(edit groups)
-  groups.append(ending)
-  proof ends_in_order(in_order, @groups)
-  proof same_worth(groups, in_order, @groups)
-  prove every question: Question {
-    groups.sum(group => group.questions.count_of(question)) == @copies_of(question)
-  } by {
-    same_copies(groups, in_order, @groups, question)
-  }
-
-  Section { title: @title, groups }
+// Whether only the order of their letters tells these apart, as with "A and B" and "B and A".
+pub spec fn differ_in_order(first: Wording, second: Wording) -> Bool {
+  first.texts == second.texts
+    and first.letters != second.letters
+    and is_permutation(first.letters, second.letters)
 }
 
-fn Group.shuffled(self, edit rng: random.Rng) -> Group {
-  claim result.passage == @passage and is_permutation(result.questions, @questions)
-  claim has_ending(result.questions, @questions.filter(question => question.is_last))
-
-  var questions = @questions.filter(question => not question.is_last)
-  rng.shuffle(edit questions)
-  questions.append(@questions.filter(question => question.is_last))
-  Group { passage: @passage, questions }
-}
-
-pub fn Section.questions(self) -> List<Question> {
-  claim result.size == @size()
-
-  @groups.flat_map(group => group.questions)
-}
-
-pub fn Section.question_count(self) -> Int { @groups.sum(group => group.questions.size) }
-
-pub fn Section.points(self) -> Points {
-  @groups.sum(group => group.questions.sum(question => question.points))
-}
-
-// These are in the order that she wrote them.
-pub fn Exam.questions(self) -> List<(Origin, Question)> {
-  var questions = List<(Origin, Question)>()
-  for index, section in @sections {
-    for question in take section.questions() {
-      questions.push((Origin { section: index + 1, number: question.number }, question))
-    }
+// Whether no option will have its letters sorted when their order tells it from another.
+pub spec fn keeps_orders(options: [Wording]) -> Bool {
+  every first in options {
+    every second in options { not (differ_in_order(first, second) and first.is_list) }
   }
-
-  questions
-}
-
-pub fn Exam.question_count(self) -> Int { @sections.sum(section => section.question_count()) }
-
-// In these lemmas, `in_order` is `written` with each group's questions shuffled, and `shuffled` is
-// those groups in a new order.
-
-proof fn same_worth(shuffled: [Group], in_order: [Group], written: [Group]) {
-  require is_permutation(shuffled, in_order), in_order.size == written.size
-  require every at in 0..written.size {
-    is_permutation(in_order[at].questions, written[at].questions)
-  }
-
-  claim shuffled.sum(group => worth_of(group.questions))
-    == written.sum(group => worth_of(group.questions))
-
-  prove every at in 0..written.size {
-    worth_of(in_order[at].questions) == worth_of(written[at].questions)
-  }
-}
-
-proof fn same_copies(shuffled: [Group], in_order: [Group], written: [Group], question: Question) {
-  require is_permutation(shuffled, in_order), in_order.size == written.size
-  require every at in 0..written.size {
-    is_permutation(in_order[at].questions, written[at].questions)
-  }
-
-  claim shuffled.sum(group => group.questions.count_of(question))
-    == written.sum(group => group.questions.count_of(question))
-
-  permutation_sum(shuffled, in_order, group => group.questions.count_of(question))
-}
-
-proof fn ends_in_order(in_order: [Group], written: [Group]) {
-  require in_order.size == written.size
-  require every at, group in written {
-    is_permutation(in_order[at].questions, group.questions)
-      and has_ending(in_order[at].questions, group.questions.filter(question => question.is_last))
-  }
-
-  spec ending = in_order.filter(group => group.has_last()).flat_map(group => group.questions)
-  claim if can_end_in_order(written) { has_ending(ending, last_in(written)) }
-
-  last = written.last() else return
-  before = written.size - 1
-  marked = last.questions.filter(question => question.is_last)
-  ends_in_order(in_order[..before], written[..before])
-  prove in_order[before].has_last() == not marked.is_empty()
-  earlier = in_order[..before].filter(group => group.has_last()).flat_map(group => group.questions)
-  prove ending == if marked.is_empty() { earlier } else { earlier + in_order[before].questions }
 }
 
 // A group's questions come in the section's list right after those of the groups before it.

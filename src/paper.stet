@@ -2,6 +2,7 @@
 import random
 import ./exam { Exam, Letter, Points, Question, Section }
 import ./item { Item }
+import ./shuffling
 import ./spreading { Spreader }
 
 // A paper has the shape of its exam, with a part for each section and a block for each group.
@@ -78,7 +79,7 @@ pub fn deal(source: Exam, earlier_keys: [List<Letter>]) -> Paper {
       == source.sections[..index].sum(done => done.worth())
 
     var rng = generator(source.heading.seed, version, index)
-    shuffled = section.shuffled(edit rng)
+    shuffled = shuffling.shuffle(section, edit rng)
     keys = spreader.choose(shuffled.questions(), edit rng)
     parts.push(lay_out(shuffled, keys, edit rng))
   }

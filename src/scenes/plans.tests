@@ -117,7 +117,7 @@ fn Style.name_of(self, stem: Str, number: Int) -> Text {
 fn with_more(first: Text, count: Few) -> List<Text> { [first] + more_lines[..count] }
 
 // A passage that follows a LAST question has to be all LAST or not at all, so its first question
-// decides. exam.tests tries those that are refused.
+// decides. shuffling.tests tries those that are refused.
 fn Draft.begin_passage(edit self, lines: [Text], is_first_last: Bool) {
   @body.add("PASSAGE {lines.join("\nMORE ")}\n")
   @passage = copy lines

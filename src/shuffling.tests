@@ -52,7 +52,7 @@ test "a section gets every order that the rules allow, and is refused just when 
   section = section_of(text.lines())
   var rng = random.new(1), seen = Set<List<Size>>()
   for _ in 0..20 * allowed.size {
-    seen.add(section.shuffled(edit rng).questions().map(question => question.number))
+    seen.add(shuffle(section, edit rng).questions().map(question => question.number))
   }
 
   expect seen == Set.of(allowed.map(order => order.map(question => question.number)))
