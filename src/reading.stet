@@ -1,5 +1,5 @@
 // Builds a section from its lines, or finds a mistake in them.
-import ./exam { Group, Letter, Question, Section, Wording }
+import ./exam { Group, Letter, Question, Section }
 import ./mistake { Mistake, Problem }
 import ./protocol { Content }
 import ./wording/options { OptionLine, is_wording_from, read_wordings }

@@ -15,7 +15,7 @@ type Role =
   | determiner
   | noun
   | participle
-  | sequel
+  | sequel  // a word that may follow "the preceding" when that means the options
   | other
 
 table role_of(word: Str) -> Role {
@@ -40,7 +40,7 @@ internal fn depends_on_place(text: Str) -> Bool {
 }
 
 // True of "none of the animals listed above". She may call the options anything, and only this rule
-// doesn't need to know her word for them.
+// lets any words come before the direction.
 fn has_amount_and_direction(roles: [Role]) -> Bool {
   roles is [:amount, ..] and roles.any(role => role is :side | :order | :time)
 }

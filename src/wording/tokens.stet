@@ -41,6 +41,7 @@ table role_of_word(word: Str) -> Role {
 internal fn tokenize(text: Str) -> List<Token> {
   claim every token in result { token.is_in(text) }
 
+  lower = text.lower_ascii()
   var found = List<Token>(), rest = text
   while rest.chars.first() is some(first) {
     invariant rest.size <= text.size and rest.bytes == text.bytes[text.size - rest.size..]
@@ -48,7 +49,8 @@ internal fn tokenize(text: Str) -> List<Token> {
     (word, _) = unicode.split_prefix_where(rest, is_in_word)
     piece = rest[..max(word.size, first.utf8_size())]
     if not first.is_space() and first is not '(' | ')' {
-      found.push(Token { at: text.size - rest.size, text: piece, role: role_of(piece) })
+      at = text.size - rest.size
+      found.push(Token { at, text: piece, role: role_of(piece, lower[at..at + piece.size]) })
     }
 
     rest = rest[piece.size..]
@@ -57,7 +59,8 @@ internal fn tokenize(text: Str) -> List<Token> {
   found
 }
 
-fn role_of(piece: Str) -> Role {
+// `lower` is the piece in small letters.
+fn role_of(piece: Str, lower: Str) -> Role {
   claim if result is :letter(letter) { piece.size == 1 and is_byte_for(letter, piece.bytes[0]) }
 
   if piece.bytes is [byte] and notation.parse_letter(byte) is some(letter) {
@@ -65,7 +68,7 @@ fn role_of(piece: Str) -> Role {
   }
 
   if piece.chars.all(unicode.is_default_ignorable) { return :wrapper }
-  role_of_word(piece.lower_ascii())
+  role_of_word(lower)
 }
 
 internal fn is_in_word(c: Char) -> Bool { unicode.is_letter(c) or unicode.is_digit(c) }
