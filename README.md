@@ -5,9 +5,57 @@ A TCP server that turns a teacher's multiple-choice questions into several shuff
     stet build
     tmp/main --listen 127.0.0.1:7070
 
-Send it an exam with any TCP client. This sends [examples/quiz.txt](examples/quiz.txt) from bash:
+Write an exam in a text file, such as [examples/short.txt](examples/short.txt). Its first line asks for two versions, gives a seed for the shuffle, and names the exam.
 
-    { cat examples/quiz.txt >&3; sed '/^MISSING/q' <&3; } 3<>/dev/tcp/127.0.0.1/7070
+    EXAM 2 2 Animals quiz
+    SECTION Mammals
+    QUESTION 2 Which of these is a mammal?
+    OPTION Whale
+    OPTION Shark
+    OPTION Bat
+    ANSWER Both A and C
+    QUESTION 1 Which of these lays eggs?
+    ANSWER Platypus
+    OPTION Otter
+    END SECTION
+    FINISH
+
+Send it with any TCP client. This does it from bash, in a second terminal:
+
+    { awk 1 examples/short.txt >&3; sed '/^MISSING/q' <&3; } 3<>/dev/tcp/127.0.0.1/7070
+
+The reply has each version, followed by its key:
+
+    OK exam versions 2
+    CHECK section 1 line 7 rewritten: Both A and C
+    OK section 1 questions 2 points 3
+    VERSION 1 Animals quiz
+    SECTION 1 Mammals
+    QUESTION 1 2 Which of these is a mammal?
+    OPTION A Shark
+    OPTION B Whale
+    OPTION C Both B and D
+    OPTION D Bat
+    QUESTION 2 1 Which of these lays eggs?
+    OPTION A Platypus
+    OPTION B Otter
+    KEY 1 C 1.1
+    KEY 2 A 1.2
+    TOTAL 3
+    VERSION 2 Animals quiz
+    SECTION 1 Mammals
+    QUESTION 1 1 Which of these lays eggs?
+    OPTION A Otter
+    OPTION B Platypus
+    QUESTION 2 2 Which of these is a mammal?
+    OPTION A Shark
+    OPTION B Bat
+    OPTION C Both B and D
+    OPTION D Whale
+    KEY 1 B 1.2
+    KEY 2 C 1.1
+    TOTAL 3
+    DONE
 
 **Read the reply's `CHECK` lines before you print.** Each is [a guess about a letter](#before-you-print), and a wrong guess spoils a key.
 
@@ -112,7 +160,7 @@ A lone letter is one of that question's own (A to D, if it has four options), ca
 ## Marking answer sheets
 Send the exam again, with your class's answers and `MARK` in place of `FINISH`. This marks [examples/class.txt](examples/class.txt):
 
-    { sed '/^FINISH/d' examples/quiz.txt examples/class.txt >&3; sed '/^MISSING/q' <&3; } 3<>/dev/tcp/127.0.0.1/7070
+    { awk '!/^FINISH/' examples/quiz.txt examples/class.txt >&3; sed '/^MISSING/q' <&3; } 3<>/dev/tcp/127.0.0.1/7070
 
 **Send the exam unchanged,** with the same seed and any `REDO`s. The server makes the papers again from what you send, and can't tell if they differ from those that you handed out. If they do, the marks are wrong.
 
