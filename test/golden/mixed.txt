@@ -1,4 +1,4 @@
-# One of everything that affects a paper. A test in src/main.tests fixes the reply to this file.
+# One of everything that affects a paper. src/scenes/golden.tests fixes the reply to this file.
 EXAM 26 18446744073709551615 Mixed bag
 SECTION Replaced below
 QUESTION 1 No answer is marked
