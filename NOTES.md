@@ -34,6 +34,7 @@
 
 ### Mistakes and limits
 - A refused section reports one mistake at a time. A question's options are first read one by one, for `unpinned_above`, an `@` that needs spaces, a range and a missing mark, in that order. References to a missing option or in a circle come next, and a pair such as "A and B" and "B and A" comes last.
+- A refused `REDO` leaves its section missing, even if that had been accepted before.
 - A question takes one `LAST` and no `LITERAL`, so `LAST LAST QUESTION` and `LAST LITERAL QUESTION` get `unknown_command`.
 - A first line that looks like a web request is turned away, even if it's a comment such as `# quiz HTTP/2`.
 - Comments, blank lines and replaced sections count toward the limit on an exam's size, even among the sheets. Mistyped sheets count toward the sheets' limits, which hold even if she ends with `FINISH`. `MARK` itself counts toward no limit.
