@@ -60,6 +60,8 @@ pub proof fn Item.tells_orders_apart(self, first: Letter, second: Letter) {
   claim if exam.differ_in_order(one, other) { @option_text(first) != @option_text(second) }
 
   if not exam.differ_in_order(one, other) { return }
+
+  // keeps_orders only speaks of the first of a pair, so it is used both ways round.
   prove exam.differ_in_order(other, one)
 
   // Neither is sorted, so their new letters differ as their old ones did.

@@ -87,6 +87,8 @@ proof fn ends_in_order(in_order: [Group], written: [Group]) {
   marked = last.questions.filter(question => question.is_last)
   ends_in_order(in_order[..before], written[..before])
   prove in_order[before].has_last() == not marked.is_empty()
+
+  // The last group joins the ending just when it has a LAST question.
   earlier = in_order[..before].filter(group => group.has_last()).flat_map(group => group.questions)
   prove ending == if marked.is_empty() { earlier } else { earlier + in_order[before].questions }
 }
